@@ -1,0 +1,41 @@
+// A short way for tests to write a tree. A route is a word with a letter for each shoot: L and R
+// are level, l and r are slanting, and u is upright.
+import ./tree { Shoot, Tree }
+import ./wall { Heading, end_of }
+
+const letters = "LlurR"
+
+pub fn route(word: Str) -> List<Heading> {
+  word.bytes.map(letter => Heading.all[letters.bytes.find(letter) else panic("no such heading")])
+}
+
+pub fn word(shoot: Shoot) -> Text {
+  shoot.route.map(heading => letters[Int(heading)..Int(heading) + 1]).join("")
+}
+
+pub fn words(tree: Tree) -> Text { tree.shoots.map(word).join(" ") }
+
+pub fn named(tree: Tree, name: Str) -> Shoot {
+  tree.shoots.first_where(shoot => word(shoot) == name) else panic("no such shoot")
+}
+
+// The trunk, and then a shoot for each word.
+pub fn sketch(names: Str) -> Tree {
+  var tree = Tree()
+  for name in names.words() {
+    tree.sprout(named(tree, name[..name.size - 1]), route(name)[name.size - 1], 1)
+  }
+
+  tree
+}
+
+// Makes a tree out of generated values, by sprouting wherever there's room.
+pub fn scramble(choices: [(u8, Heading)]) -> Tree {
+  var tree = Tree()
+  for (choice, heading) in choices {
+    parent = copy tree.shoots[tree.shoots.size - 1 - Int(choice) % tree.shoots.size]
+    if tree.has_room_at(parent.tip().toward(heading)) { tree.sprout(parent, heading, 1) }
+  }
+
+  tree
+}

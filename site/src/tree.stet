@@ -1,0 +1,75 @@
+// The tree's wood, and the only ways in which it can change.
+import ./wall { Heading, Peg, end_of }
+
+// A length of wood from one peg to the next. Its route is the heading of every shoot on the way
+// from the ground to its tip, so a shoot grows from those whose routes begin its own.
+pub data Shoot { key id: Int, route: List<Heading>, born: Int } where route.size >= 1
+
+pub fn Shoot.heading(self) -> Heading { @route[@route.size - 1] }
+pub fn Shoot.route_to_fork(self) -> [Heading] { @route[..@route.size - 1] }
+pub fn Shoot.fork(self) -> Peg { end_of(@route_to_fork()) }
+pub fn Shoot.tip(self) -> Peg { end_of(@route) }
+pub fn Shoot.is_trunk(self) -> Bool { @route.size == 1 }
+pub fn Shoot.is_child_of(self, other: Shoot) -> Bool { @route_to_fork() == other.route }
+
+// A branch is a shoot and all that grows from it.
+pub fn Shoot.is_in_branch(self, base: Shoot) -> Bool {
+  base.route.size <= @route.size and @route[..base.route.size] == base.route
+}
+
+pub type Refusal = off_the_wall | peg_taken | keeps_trunk | no_such_shoot
+
+pub type Tree { pub readonly shoots: List<Shoot> }
+  // There's always a trunk, and every other shoot grows from one that's still on the tree.
+  claim any shoot in @shoots { shoot.is_trunk() }
+  claim every shoot in @shoots {
+    shoot.is_trunk() or any parent in @shoots { shoot.is_child_of(parent) }
+  }
+  // Each shoot ends at a peg of its own.
+  claim every shoot in @shoots { shoot.tip().is_on_wall() }
+  claim every later in 0..@shoots.size {
+    every earlier in 0..later { @shoots[earlier].tip() != @shoots[later].tip() }
+  }
+
+pub fn Tree.new() -> Tree {
+  claim result.shoots.size == 1
+
+  Tree { shoots: [Shoot { id: 0, route: [:up], born: 1 }] }
+}
+
+pub fn Tree.shoot(self, id: Int) -> Shoot? { @shoots.first_where(shoot => shoot.id == id) }
+pub fn Tree.shoot_at(self, peg: Peg) -> Shoot? { @shoots.first_where(shoot => shoot.tip() == peg) }
+pub fn Tree.branch(self, base: Shoot) -> List<Shoot> { @shoots.filter(it => it.is_in_branch(base)) }
+pub fn Tree.child_count(self, parent: Shoot) -> Int { @shoots.count(it => it.is_child_of(parent)) }
+
+pub fn Tree.has_room_at(self, peg: Peg) -> Bool {
+  peg.is_on_wall() and not @shoots.any(shoot => shoot.tip() == peg)
+}
+
+// Adds one shoot at the tip of `parent`.
+pub fn Tree.sprout(edit self, parent: Shoot, heading: Heading, year: Int) {
+  claim succeeds == old (@shoots.has(parent) and @has_room_at(parent.tip().toward(heading)))
+  claim if fails { identical(self, old self) }
+  claim if succeeds {
+    @shoots.size == old @shoots.size + 1 and @shoots[..@shoots.size - 1] == old @shoots
+  }
+
+  peg = parent.tip().toward(heading)
+  if not @shoots.has(parent) { fail Refusal.no_such_shoot }
+  if not peg.is_on_wall() { fail Refusal.off_the_wall }
+  if not @has_room_at(peg) { fail Refusal.peg_taken }
+  id = (@shoots.map(shoot => shoot.id).max() else 0) + 1
+  @shoots.push(Shoot { id, route: parent.route + [heading], born: year })
+}
+
+// Cuts a branch off at its fork.
+pub fn Tree.prune(edit self, base: Shoot) {
+  claim fails == base.is_trunk()
+  claim if fails { identical(self, old self) }
+  claim if succeeds {
+    @shoots == (old @shoots).filter(shoot => not shoot.is_in_branch(base))
+  }
+
+  if base.is_trunk() { fail Refusal.keeps_trunk }
+  @shoots = @shoots.filter(shoot => not shoot.is_in_branch(base))
+}

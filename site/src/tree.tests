@@ -1,0 +1,28 @@
+import ./sketches { named, scramble, sketch, words }
+
+test "a new tree is one upright shoot, tied to the first wire" {
+  expect words(Tree()) == "u"
+  expect Tree().shoots[0].tip() == Peg { column: 0, wire: 1 }
+}
+
+test "a shoot can't sprout onto a peg that's taken, or off the wall" {
+  var tree = sketch("uu uR uRR uRRR uRRRR uRRRRR")
+  expect tree.sprout(named(tree, "uR"), :up_left, 1) fails Refusal.peg_taken
+  expect tree.sprout(named(tree, "uRRRRR"), :right, 1) fails Refusal.off_the_wall
+}
+
+test "a cut takes a shoot and what grows from it, and nothing else" {
+  var tree = sketch("uu ul uuR uuu uuRR uuRu ull")
+  tree.prune(named(tree, "uuR"))
+  expect words(tree) == "u uu ul uuu ull"
+}
+
+test "the trunk can't be cut" {
+  var tree = sketch("uu")
+  expect tree.prune(named(tree, "u")) fails Refusal.keeps_trunk
+}
+
+test "no two shoots have the same id" (choices: List<(u8, Heading)>) {
+  tree = scramble(choices)
+  expect Set.of(tree.shoots.map(shoot => shoot.id)).size == tree.shoots.size
+}
