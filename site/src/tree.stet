@@ -25,11 +25,15 @@ pub type Tree { pub readonly shoots: List<Shoot> }
   claim every shoot in @shoots {
     shoot.is_trunk() or any parent in @shoots { shoot.is_child_of(parent) }
   }
-  // Each shoot ends at a peg of its own.
-  claim every shoot in @shoots { shoot.tip().is_on_wall() }
-  claim every later in 0..@shoots.size {
-    every earlier in 0..later { @shoots[earlier].tip() != @shoots[later].tip() }
+  claim fit_on_wall(@shoots)
+
+// Each shoot ends at a peg of its own.
+spec fn fit_on_wall(shoots: [Shoot]) -> Bool {
+  every later in 0..shoots.size {
+    shoots[later].tip().is_on_wall()
+      and every earlier in 0..later { shoots[earlier].tip() != shoots[later].tip() }
   }
+}
 
 pub fn Tree.new() -> Tree {
   claim result.shoots.size == 1
@@ -72,4 +76,39 @@ pub fn Tree.prune(edit self, base: Shoot) {
 
   if base.is_trunk() { fail Refusal.keeps_trunk }
   @shoots = @shoots.filter(shoot => not shoot.is_in_branch(base))
+}
+
+// Bends a shoot to another heading. What grows from it moves along, and keeps its own headings.
+pub fn Tree.tie(edit self, base: Shoot, heading: Heading) {
+  claim succeeds == fit_on_wall((old @shoots).map(shoot => shoot.after_tie(base, heading)))
+  claim if fails { identical(self, old self) }
+  claim if succeeds {
+    @shoots == (old @shoots).map(shoot => shoot.after_tie(base, heading))
+  }
+
+  moved = @shoots.map(shoot => shoot.after_tie(base, heading))
+  if not moved.all(shoot => shoot.tip().is_on_wall()) { fail Refusal.off_the_wall }
+  if share_a_peg(moved) { fail Refusal.peg_taken }
+  @shoots = moved
+}
+
+fn Shoot.after_tie(self, base: Shoot, heading: Heading) -> Shoot {
+  claim result.id == @id and result.born == @born and result.route.size == @route.size
+  claim every i in 0..@route.size {
+    result.route[i]
+      == if @is_in_branch(base) and i == base.route.size - 1 { heading } else { @route[i] }
+  }
+
+  var moved = copy self
+  if @is_in_branch(base) { moved.route[base.route.size - 1] = heading }
+  moved
+}
+
+fn share_a_peg(shoots: [Shoot]) -> Bool {
+  tips = shoots.map(shoot => shoot.tip())
+  for later, tip in tips {
+    if tips[..later].has(tip) { return true }
+  }
+
+  false
 }

@@ -26,3 +26,30 @@ test "no two shoots have the same id" (choices: List<(u8, Heading)>) {
   tree = scramble(choices)
   expect Set.of(tree.shoots.map(shoot => shoot.id)).size == tree.shoots.size
 }
+
+test "a tie bends one shoot, and carries its branch along" {
+  var tree = sketch("uu ul uuu uuur")
+  tree.tie(named(tree, "uu"), :right)
+  expect words(tree) == "u uR ul uRu uRur"
+  expect named(tree, "uRur").tip() == Peg { column: 2, wire: 3 }
+}
+
+test "a tie is refused if any of the branch would leave the wall or meet other wood" {
+  var tree = sketch("uR uRu ul ulR")
+  expect tree.tie(named(tree, "u"), :left) fails Refusal.off_the_wall
+  expect tree.tie(named(tree, "ul"), :up) fails Refusal.peg_taken
+  expect tree.tie(named(tree, "ul"), :left) fails Refusal.peg_taken
+  expect words(tree) == "u uR uRu ul ulR"
+
+  var tall = sketch("uR uRu uRuu uRuuu uRuuuu uRuuuuu")
+  expect tall.tie(named(tall, "uR"), :up_right) fails Refusal.off_the_wall
+}
+
+test "tying a shoot back undoes a tie" (choices: List<(u8, Heading)>, pick: u8, heading: Heading) {
+  before = scramble(choices)
+  position = Int(pick) % before.shoots.size
+  var tree = copy before
+  tree.tie(before.shoots[position], heading) catch _ { return }
+  tree.tie(copy tree.shoots[position], before.shoots[position].heading())
+  expect tree == before
+}
