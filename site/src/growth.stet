@@ -1,0 +1,126 @@
+// How a season's vigor is shared among the buds. One unit of vigor grows one shoot.
+import ./tree { Shoot, Tree }
+import ./wall { Heading, Peg }
+
+const full_light = 100
+const deepest_shade = 10
+const shade_of_one_shoot = 15
+
+// A young tree gains strength for a few years. Pruning never changes how much it has to spend.
+pub table vigor(year: Int) -> Int {
+  ..=1 => 3
+  2    => 4
+  else => 5
+}
+
+// A place where a new shoot could grow.
+pub data Bud { parent: Shoot, heading: Heading }
+
+pub fn Bud.peg(self) -> Peg { @parent.tip().toward(@heading) }
+
+// The light comes from above, so a shoot shades the pegs below it and those to either side of them.
+fn shades(shoot: Shoot, peg: Peg) -> Bool {
+  tip = shoot.tip()
+  tip.wire > peg.wire and (tip.column - peg.column).abs() <= 1
+}
+
+// The light at a peg, in percent.
+pub fn light_at(tree: Tree, peg: Peg) -> Int {
+  shade = tree.shoots.count(shoot => shades(shoot, peg)) * shade_of_one_shoot
+  max(full_light - shade, deepest_shade)
+}
+
+pub proof fn pruning_never_darkens(before: Tree, after: Tree, base: Shoot, peg: Peg) {
+  require peg.is_on_wall()
+  require after.shoots == before.shoots.filter(shoot => not shoot.is_in_branch(base))
+  claim light_at(after, peg) >= light_at(before, peg)
+}
+
+// Sap favors high buds and steep ones, and those that carry straight on from their shoot.
+fn position(bud: Bud) -> Int {
+  height = bud.parent.tip().wire + 4
+  steepness = match bud.heading.slope {
+    :upright => 5
+    :slanting => 4
+    :level => 3
+  }
+
+  straightness = match (Int(bud.heading) - Int(bud.parent.heading())).abs() {
+    0 => 5
+    1 => 3
+    else => 1
+  }
+
+  height * steepness * straightness
+}
+
+// How hard a bud draws on the next unit of vigor. Shoots that are already at its fork weaken it,
+// and a bud on this year's wood is much weaker still, so that no one line takes everything.
+fn pull(tree: Tree, bud: Bud, year: Int) -> Int {
+  drag = 2 + tree.child_count(bud.parent) + (if bud.parent.born == year { 20 } else { 0 })
+  light_at(tree, bud.peg()) * position(bud) / drag
+}
+
+// Every bud that has a free peg to grow to.
+fn buds(tree: Tree) -> List<Bud> {
+  claim every bud in result { tree.shoots.has(bud.parent) and tree.has_room_at(bud.peg()) }
+  claim every parent in tree.shoots { offers_all(result, tree, parent, Heading.all) }
+
+  var found = List<Bud>()
+  for i, parent in tree.shoots {
+    invariant every done in tree.shoots[..i] { offers_all(found, tree, done, Heading.all) }
+
+    for j, heading in Heading.all {
+      invariant every done in tree.shoots[..i] { offers_all(found, tree, done, Heading.all) }
+      invariant offers_all(found, tree, parent, Heading.all[..j])
+
+      bud = Bud { parent, heading }
+      if tree.has_room_at(bud.peg()) { found.push(bud) }
+    }
+  }
+
+  found
+}
+
+spec fn offers_all(found: [Bud], tree: Tree, parent: Shoot, headings: [Heading]) -> Bool {
+  every heading in headings {
+    not tree.has_room_at(parent.tip().toward(heading)) or found.has(Bud { parent, heading })
+  }
+}
+
+spec fn is_hemmed_in(tree: Tree) -> Bool {
+  every shoot in tree.shoots {
+    every heading: Heading { not tree.has_room_at(shoot.tip().toward(heading)) }
+  }
+}
+
+fn strongest_bud(tree: Tree, year: Int) -> Bud? {
+  claim (result is none) == is_hemmed_in(tree)
+  claim if result is some(best) {
+    tree.shoots.has(best.parent) and tree.has_room_at(best.peg()) and every parent in tree.shoots {
+      every heading: Heading {
+        not tree.has_room_at(parent.tip().toward(heading))
+          or pull(tree, Bud { parent, heading }, year) <= pull(tree, best, year)
+      }
+    }
+  }
+
+  buds(tree).max_by(bud => pull(tree, bud, year))
+}
+
+// The tree after the season that ends `year`. Each unit in turn goes to the strongest bud. If the
+// wall runs out of room first there's no such tree, since no vigor may be left over.
+pub fn grown(tree: Tree, year: Int) -> Tree? {
+  claim if result is some(after) {
+    after.shoots.size == tree.shoots.size + vigor(year)
+      and after.shoots[..tree.shoots.size] == tree.shoots
+  }
+
+  var growing = copy tree
+  for _ in 0..vigor(year) {
+    bud = try strongest_bud(growing, year + 1)
+    growing.sprout(bud.parent, bud.heading, year + 1) catch _ { panic("a bud has room to grow") }
+  }
+
+  growing
+}
