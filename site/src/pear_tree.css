@@ -1,0 +1,15 @@
+.wood { fill: #b39877; transition: d 0.35s, fill 1s; }
+.wood.young { fill: #a9b46c; }
+
+.leaf { transition: translate 0.35s, rotate 0.35s, scale 0.35s; }
+.leaf path { transition: fill 0.8s; }
+.vein { fill: none; stroke: #e6f5c0; stroke-opacity: 0.35; stroke-width: 1; }
+
+.sprouting { animation: sprout 0.7s ease-out backwards; }
+
+@keyframes sprout { from { scale: 0; } }
+
+@media (prefers-reduced-motion: reduce) {
+  .sprouting { animation: none; }
+  .wood, .leaf { transition: none; }
+}

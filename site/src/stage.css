@@ -1,0 +1,11 @@
+.stage { position: relative; overflow: hidden; user-select: none; }
+
+.stage svg {
+  position: absolute;
+  inset: 0;
+  width: 100%;
+  height: 100%;
+  will-change: transform;
+}
+
+.stage .tree { filter: drop-shadow(4px 7px 3px #0007); }

@@ -1,0 +1,22 @@
+// The picture of the garden. It's in layers, so that what moves doesn't repaint what's still.
+import ./gardener
+import ./geometry { height, width }
+import ./limbs { limbs_of }
+import ./pear_tree { PearTree }
+import ./scenery { Grass, Scenery }
+
+pub view Stage() {
+  live limbs = limbs_of(gardener.garden.tree)
+
+  <div class="stage">
+    <Layer aria-hidden="true"><Scenery/></Layer>
+    <Layer class="tree" aria-hidden="true">
+      <PearTree garden={gardener.garden} limbs={@limbs}/>
+    </Layer>
+    <Layer aria-hidden="true"><Grass/></Layer>
+  </div>
+}
+
+view Layer(children: view(), ...svg) {
+  <svg viewBox="0 0 {width} {height}" preserveAspectRatio="xMidYMax meet" ...>children()</svg>
+}
