@@ -1,0 +1,30 @@
+import ./sketches { named, scramble, sketch }
+import ./wall { Heading }
+
+fn first_tone(name: Str, garden: Garden) -> Tone {
+  id = named(garden.tree, name).id
+  cues(garden).first_where(cue => cue.tone.shoot == id)?.tone else panic("every shoot sounds")
+}
+
+test "a shoot's slope picks its instrument, and it's heard on its own side" {
+  garden = Garden { tree: sketch("uL ur") }
+  tones = ["u", "uL", "ur"].map(name => first_tone(name, garden))
+  expect tones.map(tone => tone.timbre) == [:harp, :reed, :marimba]
+  expect tones.map(tone => tone.pan.round_to(2)) == [0.0, -0.17, 0.17]
+  expect tones.map(tone => tone.hertz.round()) == [147.0, 147.0, 220.0]
+}
+
+test "a shaded shoot is quieter" {
+  expect first_tone("u", Garden {}).loudness == 1.0
+  expect first_tone("u", Garden { tree: sketch("uu uuu") }).loudness.is_near(0.82, 0.001)
+}
+
+test "a cut never makes another note quieter" (choices: List<(u8, Heading)>, pick: u8) {
+  var garden = Garden { tree: scramble(choices) }
+  before = cues(garden)
+  garden.tree.prune(copy garden.tree.shoots[Int(pick) % garden.tree.shoots.size]) catch _ { return }
+  for cue in cues(garden) {
+    same = before.first_where(it => it.tick == cue.tick and it.tone.shoot == cue.tone.shoot)
+    expect same is some(earlier) and cue.tone.loudness >= earlier.tone.loudness
+  }
+}
