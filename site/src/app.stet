@@ -1,8 +1,13 @@
 // The page: a pear tree that's trained along wires, and played by its own sap.
 import icons { Icon }
+import widgets/toasts
 import ./gardener
+import ./player
 import ./score { voice_count }
+import ./speaker { BrowserSpeaker, Speaker }
 import ./stage { Stage }
+
+with Speaker = BrowserSpeaker {}
 
 view Page() {
   <div class="page dark">
@@ -13,11 +18,19 @@ view Page() {
     <main>
       <Stage/>
       <div class="controls">
+        <button class="primary play" on.click={player.toggle()}>
+          if player.is_playing {
+            <Icon name={icons.square}/>"Stop"
+          } else {
+            <Icon name={icons.play}/>"Play"
+          }
+        </button>
         <button disabled={gardener.next_year is none} on.click={gardener.pass_season()}>
           <Icon name={icons.sprout}/>"Let a season pass"
         </button>
       </div>
     </main>
+    <toasts.ToastList/>
   </div>
 }
 

@@ -3,6 +3,7 @@ import ./gardener
 import ./geometry { height, width }
 import ./limbs { limbs_of }
 import ./pear_tree { PearTree }
+import ./sap { Sap }
 import ./scenery { Grass, Scenery }
 
 pub view Stage() {
@@ -13,6 +14,7 @@ pub view Stage() {
     <Layer class="tree" aria-hidden="true">
       <PearTree garden={gardener.garden} limbs={@limbs}/>
     </Layer>
+    <Layer aria-hidden="true"><Sap limbs={@limbs}/></Layer>
     <Layer aria-hidden="true"><Grass/></Layer>
   </div>
 }

@@ -1,0 +1,79 @@
+// The page's only way to make a sound, so that a test can listen in its place.
+import browser
+import ./performance { Tone }
+import ./studio { Studio }
+
+pub port Speaker {
+  // A browser allows sound only after a click or a key press, so call this in a handler. It's false
+  // if the browser can't make sound at all.
+  wake() -> Bool
+
+  // `at` is on the clock of `now_ms`.
+  play(tone: Tone, at: F64)
+
+  // These fade out notes that are ringing, and those that are about to start.
+  hush(shoots: [Int])
+  hush_all()
+}
+
+pub fn now_ms() -> F64 { F64(Clock.monotonic_micros()) / 1000.0 }
+
+data Ringing { shoot: Int, fader: GainNode, until: F64 }
+
+var audio: (AudioContext, Studio)? = none
+var ringing: List<Ringing> = []
+
+// How far the audio's clock is ahead of the page's, in seconds.
+var lead = 0.0
+
+pub data BrowserSpeaker {}
+
+pub BrowserSpeaker is Speaker {
+  fn wake(self) -> Bool { open_audio() }
+  fn play(self, tone: Tone, at: F64) { start_note(tone, at) }
+  fn hush(self, shoots: [Int]) { fade_out(note => shoots.has(note.shoot)) }
+  fn hush_all(self) { fade_out(_ => true) }
+}
+
+fn open_audio() -> Bool {
+  if not window.supports("AudioContext") { return false }
+  if @audio is some((context, _)) {
+    resume(context)
+  } else {
+    context = AudioContext()
+    @audio = (context, Studio(context))
+  }
+
+  true
+}
+
+// A phone suspends the audio for a call, and doesn't always start it again.
+action resume(context: AudioContext) {
+  overlap if running
+
+  await context.resume() catch e { Log.line("the sound couldn't be resumed: {e}") }
+}
+
+fn start_note(tone: Tone, at: F64) {
+  some((context, studio)) = edit @audio else return
+
+  // An interrupted clock stands still, and its notes would pile up. One at 0 is only starting.
+  if context.state != :running and context.current_time > 0.0 { return }
+
+  // The audio's clock moves in jumps, which would make the rhythm limp. So the two clocks are only
+  // matched up again when they have really drifted.
+  measured = context.current_time - now_ms() / 1000.0
+  if (measured - @lead).abs() > 0.05 { @lead = measured }
+  start = max(at / 1000.0 + @lead, context.current_time)
+  fader = studio.play(tone, start)
+  @ringing.retain(note => note.until > context.current_time)
+  @ringing.push(Ringing { shoot: tone.shoot, fader, until: start + tone.timbre.seconds })
+}
+
+fn fade_out(is_chosen: fn(Ringing) -> Bool) {
+  for note in @ringing {
+    if is_chosen(note) {
+      note.fader.gain.set_target_at_time(0, note.fader.context.current_time, 0.02)
+    }
+  }
+}
