@@ -54,3 +54,23 @@ h1 em { color: var(--sap); }
   gap: 0.6rem 1rem;
   padding: 0.75rem 1.25rem;
 }
+
+.tools { display: flex; gap: 0.15rem; margin-inline-start: auto; }
+
+.page > aside {
+  grid-area: side;
+  width: 20rem;
+  overflow-y: auto;
+  border-inline-start: 1px solid var(--border);
+}
+
+aside section {
+  display: flex;
+  flex-direction: column;
+  gap: 0.7rem;
+  padding: 1rem 1.25rem;
+}
+
+aside section + section { border-top: 1px solid var(--border); }
+aside h2 { margin: 0; font-size: 1.15rem; font-weight: 500; }
+aside p { margin: 0; }

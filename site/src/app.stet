@@ -4,6 +4,7 @@ import widgets/toasts
 import ./gardener
 import ./player
 import ./score { voice_count }
+import ./shoot_card { ShootCard }
 import ./speaker { BrowserSpeaker, Speaker }
 import ./stage { Stage }
 
@@ -14,6 +15,24 @@ view Page() {
     <header>
       <h1>"Pruning a Pear Tree " <em>"Fugue"</em></h1>
       <Figures/>
+      <div class="tools">
+        <button
+          class="ghost icon"
+          aria-label="Undo"
+          disabled={not gardener.can_undo}
+          on.click={gardener.step_back()}
+        >
+          <Icon name={icons.undo_2}/>
+        </button>
+        <button
+          class="ghost icon"
+          aria-label="Redo"
+          disabled={not gardener.can_redo}
+          on.click={gardener.step_forward()}
+        >
+          <Icon name={icons.redo_2}/>
+        </button>
+      </div>
     </header>
     <main>
       <Stage/>
@@ -30,6 +49,7 @@ view Page() {
         </button>
       </div>
     </main>
+    <aside><ShootCard/></aside>
     <toasts.ToastList/>
   </div>
 }

@@ -1,8 +1,9 @@
 // All that a gardener has made: the tree, its age and its music.
 import ./growth
 import ./motif { Motif, first_motif }
-import ./tree { Tree }
+import ./tree { Shoot, Tree }
 import ./tuning { Variety }
+import ./wall { Heading }
 
 pub table Tempo | label: Str | tick_ms: F64 {
   adagio        | "Adagio"   | 170.0
@@ -28,3 +29,28 @@ pub fn Garden.after_season(self) -> Garden? {
 
   Garden { ..self, tree: try growth.grown(@tree, @year), year: @year + 1 }
 }
+
+pub fn Garden.after_tie(self, shoot: Shoot, heading: Heading) -> Garden {
+  var tree = copy @tree
+  tree.tie(shoot, heading)
+  Garden { ..self, tree }
+}
+
+pub fn Garden.can_tie(self, shoot: Shoot, heading: Heading) -> Bool {
+  _ = @after_tie(shoot, heading) catch _ { return false }
+  true
+}
+
+pub fn Garden.after_cut(self, base: Shoot) -> Garden {
+  claim fails == base.is_trunk()
+  claim if succeeds {
+    result.tree.shoots == @tree.shoots.filter(shoot => not shoot.is_in_branch(base))
+      and identical(result, Garden { ..self, tree: result.tree })
+  }
+
+  var tree = copy @tree
+  tree.prune(base)
+  Garden { ..self, tree }
+}
+
+pub fn Garden.seconds(self, ticks: Int) -> F64 { F64(ticks) * @tempo.tick_ms / 1000.0 }

@@ -1,19 +1,73 @@
 // The garden on the page, and what the gardener can do to it.
+import extra/undo
+import widgets/toasts
 import ./garden { Garden }
+import ./speaker { Speaker }
+import ./tree { Refusal, Shoot }
+import ./wall { Heading }
 
 pub var garden = Garden {}
 
 // Counts the changes that are made between loops. Each ends the loop that's playing.
 pub var revision = 0
 
+var history = undo.History<Garden>.new(max_steps: 200)
+var chosen_id: Int? = none
+
+pub live chosen: Shoot? = if @chosen_id is some(id) { @garden.tree.shoot(id) } else { none }
+pub live can_undo = @history.can_undo()
+pub live can_redo = @history.can_redo()
+
 // The page shows this very value as its forecast, so what grows is what was promised.
 pub live next_year = @garden.after_season()
 
+pub fn choose(id: Int?) { @chosen_id = id }
+
 fn change_to(garden: Garden) {
+  if garden == @garden { return }
+  @history.record(copy @garden)
   @garden = garden
   @revision += 1
 }
 
 pub fn pass_season() {
   if @next_year is some(garden) { change_to(garden) }
+}
+
+pub fn tie(heading: Heading) {
+  shoot = @chosen else return
+  tied = @garden.after_tie(shoot, heading) catch refusal { return explain(refusal) }
+  change_to(tied)
+}
+
+// A cut lets the loop go on, so that the other voices are heard to carry on without that one.
+pub fn prune() {
+  shoot = copy @chosen else return
+  pruned = @garden.after_cut(shoot) catch refusal { return explain(refusal) }
+  Speaker.hush(@garden.tree.branch(shoot).map(it => it.id))
+  @history.record(replace(edit @garden, pruned))
+  @chosen_id = none
+}
+
+pub fn step_back() {
+  if @history.undo(edit @garden) { after_jump() }
+}
+
+pub fn step_forward() {
+  if @history.redo(edit @garden) { after_jump() }
+}
+
+// In another tree, the chosen id may belong to a different shoot.
+fn after_jump() {
+  @chosen_id = none
+  @revision += 1
+}
+
+fn explain(refusal: Refusal) { toasts.show(reason(refusal), kind: :warning) }
+
+table reason(refusal: Refusal) -> Str {
+  :off_the_wall  => "Part of that branch would leave the wires."
+  :peg_taken     => "That branch would run into other wood. Tie or prune that first."
+  :keeps_trunk   => "The trunk has to stay."
+  :no_such_shoot => "That shoot is no longer on the tree."
 }

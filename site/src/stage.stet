@@ -1,6 +1,7 @@
 // The picture of the garden. It's in layers, so that what moves doesn't repaint what's still.
 import ./gardener
 import ./geometry { height, width }
+import ./handles { Handles }
 import ./limbs { limbs_of }
 import ./pear_tree { PearTree }
 import ./sap { Sap }
@@ -16,6 +17,7 @@ pub view Stage() {
     </Layer>
     <Layer aria-hidden="true"><Sap limbs={@limbs}/></Layer>
     <Layer aria-hidden="true"><Grass/></Layer>
+    <Handles limbs={@limbs}/>
   </div>
 }
 

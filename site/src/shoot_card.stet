@@ -1,0 +1,69 @@
+// What the chosen shoot plays, and the buttons that tie or prune it.
+import icons { Icon }
+import ./gardener
+import ./growth { light_at }
+import ./score { reaches_fork }
+import ./tree { Shoot }
+import ./wall { Heading }
+import ./wording { name_of }
+
+pub view ShootCard() {
+  <section class="shoot-card" aria-label="The chosen shoot">
+    if gardener.chosen is some(shoot) {
+      <h2>{name_of(shoot)}</h2>
+      <Facts shoot={shoot}/>
+      <Ties shoot={shoot}/>
+      <PruneButton shoot={shoot}/>
+    } else {
+      <h2>"Tend the tree"</h2>
+      <p class="muted">"Choose a shoot on the wall to tie or prune it."</p>
+    }
+  </section>
+}
+
+view Facts(shoot: Shoot) {
+  live garden = gardener.garden
+
+  <dl class="facts">
+    <div>
+      <dt>"Enters at"</dt>
+      <dd>"{@garden.seconds(reaches_fork(shoot, @garden.motif)).to_fixed(1)} s"</dd>
+    </div>
+    <div><dt>"Pace"</dt><dd>{shoot.heading().slope.pace}</dd></div>
+    <div><dt>"Light"</dt><dd>"{light_at(@garden.tree, shoot.tip())}%"</dd></div>
+  </dl>
+}
+
+// A tie that won't fit is dimmed, but can still be pressed to hear why.
+view Ties(shoot: Shoot) {
+  <div class="ties" role="group" aria-label="Tie">
+    <span>"Tie"</span>
+    for heading in Heading.all {
+      <button
+        class="icon"
+        class.blocked={not gardener.garden.can_tie(shoot, heading)}
+        aria-label="Tie {heading.label}"
+        aria-pressed={heading == shoot.heading()}
+        on.click={gardener.tie(heading)}
+      >
+        <span style.rotate="{(Int(heading) - 2) * 45}deg"><Icon name={icons.arrow_up}/></span>
+      </button>
+    }
+  </div>
+}
+
+view PruneButton(shoot: Shoot) {
+  live size = gardener.garden.tree.branch(shoot).size
+
+  <button
+    class="prune"
+    disabled={shoot.is_trunk()}
+    on.click={
+      gardener.prune()
+      Window.focus("tree")
+    }
+  >
+    <Icon name={icons.scissors}/>
+    if shoot.is_trunk() { "The trunk stays" } else { "Prune {@size.with_noun("shoot", "shoots")}" }
+  </button>
+}

@@ -1,0 +1,87 @@
+// Choosing, tying and pruning shoots on the page.
+import test_tabs { BrowserTab, css, open_tab, role, wait }
+import ./listener { Listener, part }
+import ./speaker { Speaker }
+
+with test_tabs, Speaker = Listener {}
+
+const left_arm = "Slanting shoot on A3, 1 left"
+const leader = "Upright shoot on A3, middle"
+const trunk = "Upright shoot on D3, middle"
+
+fn after_seasons(count: Int) -> BrowserTab {
+  tab = open_tab("/")
+  for _ in 0..count { tab.click("Let a season pass") }
+  tab
+}
+
+fn choose(tab: BrowserTab, name: Str) { tab.click(role(:option, name)) }
+fn figures(tab: BrowserTab) -> Text { tab.texts(css(".figures li")).join(", ") }
+fn card_title(tab: BrowserTab) -> Text { tab.texts(css(".shoot-card h2")).join("") }
+
+test "the card says when a shoot enters, how fast it plays and what light it gets" {
+  tab = after_seasons(1)
+  choose(tab, trunk)
+  expect tab.texts(css(".facts dd"))[..3] == ["0.0 s", "quick", "55%"]
+  expect tab.is_disabled("The trunk stays")
+  choose(tab, left_arm)
+  expect tab.texts(css(".facts dd"))[..3] == ["1.0 s", "walking", "100%"]
+}
+
+test "tying a shoot down lowers its pitch and slows it" {
+  tab = after_seasons(1)
+  choose(tab, left_arm)
+  tab.click("Tie level to the left")
+  expect card_title(tab) == "Level shoot on D3, 1 left"
+  tab.click("Play")
+  wait(3s)
+  expect part(Speaker.heard, 2) == [(1000, 147), (1500, 220), (2000, 165), (2500, 185)]
+}
+
+test "a tie that doesn't fit says why, and neither it nor a tie in place is a step to undo" {
+  tab = after_seasons(1)
+  choose(tab, left_arm)
+  expect tab.count(css(".blocked")) == 2
+  tab.click("Tie upright")
+  expect tab.has_text(css(".toast"), "run into other wood") and card_title(tab) == left_arm
+  tab.click("Tie slanting to the left")
+  tab.click("Undo")
+  expect figures(tab) == "Year 1, 1 shoot, 1 voice" and tab.is_disabled("Undo")
+}
+
+test "a cut in the middle of a loop silences that branch, and the others play on in time" {
+  tab = after_seasons(2)
+  tab.click("Play")
+  wait(1500ms)
+  choose(tab, leader)
+  tab.click("Prune 2 shoots")
+  wait(1200ms)
+  expect figures(tab) == "Year 3, 6 shoots, 3 voices"
+  expect part(Speaker.heard, 1) == [(1000, 220), (1250, 330)]
+  expect part(Speaker.heard, 2) == [(1000, 220), (1375, 330), (1750, 247), (2125, 294)]
+  expect Speaker.hushed.size == 2
+    and Speaker.hushed.all(id => id == 1 or part(Speaker.heard, id).is_empty())
+}
+
+test "a cut can be undone and redone" {
+  tab = after_seasons(1)
+  choose(tab, leader)
+  tab.click("Prune 1 shoot")
+  expect card_title(tab) == "Tend the tree" and tab.is_disabled("Redo")
+  tab.click("Undo")
+  expect figures(tab) == "Year 2, 4 shoots, 3 voices"
+  tab.click("Redo")
+  expect figures(tab) == "Year 2, 3 shoots, 2 voices"
+}
+
+test "the arrow keys move through the tree" {
+  tab = after_seasons(1)
+  tab.focus(css("#tree"))
+  var visited = List<Text>()
+  for key in ["up", "up", "up", "left", "down", "down", "right"] {
+    tab.press(key)
+    visited.push(card_title(tab))
+  }
+
+  expect visited == [trunk, leader, leader, left_arm, trunk, trunk, left_arm]
+}
