@@ -47,14 +47,6 @@ h1 em { color: var(--sap); }
   grid-template: minmax(0, 1fr) / minmax(0, 1fr);
 }
 
-.controls {
-  display: flex;
-  flex-wrap: wrap;
-  align-items: center;
-  gap: 0.6rem 1rem;
-  padding: 0.75rem 1.25rem;
-}
-
 .tools { display: flex; gap: 0.15rem; margin-inline-start: auto; }
 
 .page > aside {

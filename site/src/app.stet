@@ -1,8 +1,8 @@
 // The page: a pear tree that's trained along wires, and played by its own sap.
 import icons { Icon }
 import widgets/toasts
+import ./controls { Controls }
 import ./gardener
-import ./player
 import ./score { voice_count }
 import ./shoot_card { ShootCard }
 import ./speaker { BrowserSpeaker, Speaker }
@@ -36,18 +36,7 @@ view Page() {
     </header>
     <main>
       <Stage/>
-      <div class="controls">
-        <button class="primary play" on.click={player.toggle()}>
-          if player.is_playing {
-            <Icon name={icons.square}/>"Stop"
-          } else {
-            <Icon name={icons.play}/>"Play"
-          }
-        </button>
-        <button disabled={gardener.next_year is none} on.click={gardener.pass_season()}>
-          <Icon name={icons.sprout}/>"Let a season pass"
-        </button>
-      </div>
+      <Controls/>
     </main>
     <aside><ShootCard/></aside>
     <toasts.ToastList/>

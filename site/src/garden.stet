@@ -54,3 +54,9 @@ pub fn Garden.after_cut(self, base: Shoot) -> Garden {
 }
 
 pub fn Garden.seconds(self, ticks: Int) -> F64 { F64(ticks) * @tempo.tick_ms / 1000.0 }
+
+// The shoots that the coming season would add, in the order that they grow.
+pub fn Garden.forecast(self) -> List<Shoot> {
+  next = @after_season() else return []
+  next.tree.shoots[@tree.shoots.size..]
+}

@@ -18,8 +18,7 @@ pub live chosen: Shoot? = if @chosen_id is some(id) { @garden.tree.shoot(id) } e
 pub live can_undo = @history.can_undo()
 pub live can_redo = @history.can_redo()
 
-// The page shows this very value as its forecast, so what grows is what was promised.
-pub live next_year = @garden.after_season()
+pub live forecast = @garden.forecast()
 
 pub fn choose(id: Int?) { @chosen_id = id }
 
@@ -31,7 +30,7 @@ fn change_to(garden: Garden) {
 }
 
 pub fn pass_season() {
-  if @next_year is some(garden) { change_to(garden) }
+  if @garden.after_season() is some(garden) { change_to(garden) }
 }
 
 pub fn tie(heading: Heading) {

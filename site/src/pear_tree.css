@@ -13,3 +13,14 @@
   .sprouting { animation: none; }
   .wood, .leaf { transition: none; }
 }
+
+.forecast .stem {
+  fill: none;
+  stroke: var(--bud);
+  stroke-opacity: 0.7;
+  stroke-width: 2.5;
+  stroke-dasharray: 0.1 8;
+  stroke-linecap: round;
+}
+
+.forecast .bud { fill: #c4ec8a40; stroke: var(--bud); stroke-width: 1.5; }

@@ -1,19 +1,21 @@
 // The drawing of the tree itself.
 import ./garden { Garden }
-import ./limbs { Leaf, Limb }
+import ./limbs { Leaf, Limb, curve_of }
+import ./tree { Shoot }
 
 pub const leaf_shape = "M 0 0 L 8 -0.6 C 11 -13 29 -12 41 0 C 29 12 11 13 8 0.6 Z"
 
 pub view PearTree(garden: Garden, limbs: [Limb]) {
+  for limb in limbs {
+    <Sprouting limb={limb}>
+      for leaf in limb.leaves(garden.motif) { <Foliage leaf={leaf} light={limb.light}/> }
+    </Sprouting>
+  }
+
   // Thin wood goes first, so that each fork is covered by the wood that carries it.
   for limb in reverse limbs {
     <Sprouting limb={limb}>
       <path class="wood" class.young={limb.shoot.born == garden.year} d={limb.outline()}/>
-    </Sprouting>
-  }
-  for limb in limbs {
-    <Sprouting limb={limb}>
-      for leaf in limb.leaves(garden.motif) { <Foliage leaf={leaf} light={limb.light}/> }
     </Sprouting>
   }
 }
@@ -43,4 +45,19 @@ view Foliage(leaf: Leaf, light: Int) {
     />
     <path class="vein" d="M 0 0 Q 20 -2 36 0"/>
   </g>
+}
+
+// A dotted line for each shoot that the coming season would grow, with a bud at its end.
+pub view Forecast(shoots: [Shoot]) {
+  for shoot in shoots key shoot.route {
+    curve = curve_of(shoot)
+    <g class="forecast">
+      <path class="stem" d={curve.path()}/>
+      <path
+        class="bud"
+        d="M -7 0 C -7 -8 4 -7 11 0 C 4 7 -7 8 -7 0"
+        transform="translate({curve.to.coordinates()}) rotate({curve.direction_at(1.0).degrees()})"
+      />
+    </g>
+  }
 }

@@ -1,7 +1,7 @@
 // What the chosen shoot plays, and the buttons that tie or prune it.
 import icons { Icon }
 import ./gardener
-import ./growth { light_at }
+import ./growth { light_at, vigor }
 import ./score { reaches_fork }
 import ./tree { Shoot }
 import ./wall { Heading }
@@ -23,6 +23,7 @@ pub view ShootCard() {
 
 view Facts(shoot: Shoot) {
   live garden = gardener.garden
+  live share = gardener.forecast.count(coming => coming.is_in_branch(shoot))
 
   <dl class="facts">
     <div>
@@ -31,6 +32,7 @@ view Facts(shoot: Shoot) {
     </div>
     <div><dt>"Pace"</dt><dd>{shoot.heading().slope.pace}</dd></div>
     <div><dt>"Light"</dt><dd>"{light_at(@garden.tree, shoot.tip())}%"</dd></div>
+    <div><dt>"Next vigor"</dt><dd>"{@share} of {vigor(@garden.year)}"</dd></div>
   </dl>
 }
 

@@ -3,7 +3,7 @@ import ./gardener
 import ./geometry { height, width }
 import ./handles { Handles }
 import ./limbs { limbs_of }
-import ./pear_tree { PearTree }
+import ./pear_tree { Forecast, PearTree }
 import ./sap { Sap }
 import ./scenery { Grass, Scenery }
 
@@ -13,6 +13,7 @@ pub view Stage() {
   <div class="stage">
     <Layer aria-hidden="true"><Scenery/></Layer>
     <Layer class="tree" aria-hidden="true">
+      <Forecast shoots={gardener.forecast}/>
       <PearTree garden={gardener.garden} limbs={@limbs}/>
     </Layer>
     <Layer aria-hidden="true"><Sap limbs={@limbs}/></Layer>

@@ -85,3 +85,40 @@ test "the arrow keys move through the tree" {
 
   expect visited == [trunk, leader, leader, left_arm, trunk, trunk, left_arm]
 }
+
+// The pegs that the forecast's buds are drawn at, in the picture's units.
+fn forecast_pegs(tab: BrowserTab) -> List<Text> {
+  List.filled_by(tab.count(css(".forecast")), i => {
+    transform = tab.attribute(css(".forecast:nth-child({i + 1}) .bud"), "transform") else ""
+    transform.cut('(').1?.cut(')').0 else ""
+  })
+}
+
+test "the forecast shows a shoot for each unit of vigor, and those are the ones that grow" {
+  tab = open_tab("/")
+  expect tab.count(css(".vigor i")) == 3
+  expect forecast_pegs(tab) == ["560.0 450.0", "470.0 450.0", "650.0 450.0"]
+  tab.click("Let a season pass")
+  for name in [leader, left_arm, "Slanting shoot on A3, 1 right"] { choose(tab, name) }
+  expect tab.count(css(".vigor i")) == 4 and forecast_pegs(tab).size == 4
+}
+
+test "cutting the dominant branch sends its vigor to the voices that are left" {
+  tab = after_seasons(2)
+  choose(tab, "Slanting shoot on A3, 1 right")
+  expect tab.texts(css(".facts dd"))[3] == "1 of 5"
+  choose(tab, left_arm)
+  expect tab.texts(css(".facts dd"))[3] == "3 of 5"
+  tab.click("Prune 3 shoots")
+  choose(tab, "Slanting shoot on A3, 1 right")
+  expect tab.texts(css(".facts dd"))[3] == "3 of 5"
+}
+
+test "a full wall lets no season pass until something is pruned" {
+  tab = after_seasons(13)
+  expect figures(tab).starts_with("Year 14, 63 shoots") and tab.is_disabled("Let a season pass")
+  expect tab.has_text(css(".advice"), "no room for 5 more") and forecast_pegs(tab).is_empty()
+  choose(tab, leader)
+  tab.click(css(".prune"))
+  expect tab.is_enabled("Let a season pass") and forecast_pegs(tab).size == 5
+}

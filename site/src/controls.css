@@ -1,0 +1,21 @@
+.controls {
+  display: flex;
+  flex-wrap: wrap;
+  align-items: center;
+  gap: 0.6rem 1rem;
+  padding: 0.75rem 1.25rem;
+}
+
+.controls button { min-height: 2.6rem; padding-inline: 1rem; font-size: 1rem; }
+.play { min-width: 6.5rem; }
+
+.vigor { display: inline-flex; gap: 3px; margin-inline-start: 0.3rem; }
+
+.vigor i {
+  width: 0.6rem;
+  height: 0.6rem;
+  border-radius: 50% 0 50% 50%;
+  background: var(--bud);
+}
+
+.advice { flex: 1 1 18rem; margin: 0; color: var(--muted-foreground); line-height: 1.35; }

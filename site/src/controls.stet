@@ -1,0 +1,34 @@
+// The two main buttons, and a line of advice beside them.
+import icons { Icon }
+import ./gardener
+import ./growth { vigor }
+import ./player
+
+pub view Controls() {
+  live units = vigor(gardener.garden.year)
+  live is_full = gardener.forecast.is_empty()
+
+  <div class="controls">
+    <button class="primary play" on.click={player.toggle()}>
+      if player.is_playing {
+        <Icon name={icons.square}/>"Stop"
+      } else {
+        <Icon name={icons.play}/>"Play"
+      }
+    </button>
+    <button disabled={@is_full} on.click={gardener.pass_season()}>
+      <Icon name={icons.sprout}/>
+      "Let a season pass"
+      <span class="vigor" aria-hidden="true">
+        for _ in 0..@units { <i></i> }
+      </span>
+    </button>
+    <p class="advice" role="status">
+      if @is_full {
+        "The wall has no room for {@units} more shoots. Prune a branch to make some."
+      } else {
+        "The season has {@units} units of vigor. The dotted shoots show where they'll go."
+      }
+    </p>
+  </div>
+}
