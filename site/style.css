@@ -64,5 +64,5 @@ aside section {
 }
 
 aside section + section { border-top: 1px solid var(--border); }
-aside h2 { margin: 0; font-size: 1.15rem; font-weight: 500; }
+h2 { margin: 0; font: 500 1.2rem var(--font-heading); }
 aside p { margin: 0; }

@@ -14,7 +14,7 @@
 .vigor i {
   width: 0.6rem;
   height: 0.6rem;
-  border-radius: 50% 0 50% 50%;
+  border-radius: 80% 0;
   background: var(--bud);
 }
 

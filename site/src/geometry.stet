@@ -46,3 +46,19 @@ pub fn wobble(seed: Int, salt: Int) -> F64 {
 }
 
 expect point_of(Peg { column: -1, wire: 2 }) == Point { x: 470.0, y: 450.0 }
+
+// Where the pointer is in the picture, which is scaled to fit its element, and stands on the middle
+// of that element's lower edge.
+pub fn point_under(event: PointerEvent) -> Point {
+  scale = min(event.width / width, event.height / height)
+  Point {
+    x: width / 2.0 + (event.x - event.width / 2.0) / scale,
+    y: height + (event.y - event.height) / scale,
+  }
+}
+
+test "the pointer is found in an element that's wider or taller than the picture" {
+  wide = PointerEvent { x: 270.0, y: 45.0, width: 1000.0, height: 345.0 }
+  tall = PointerEvent { x: 50.0, y: 200.0, width: 560.0, height: 500.0 }
+  expect [wide, tall].all(event => point_under(event) == Point { x: 100.0, y: 90.0 })
+}

@@ -1,8 +1,32 @@
-svg { position: absolute; inset: 0; width: 100%; height: 100%; outline-offset: -3px; }
+svg {
+  position: absolute;
+  inset: 0;
+  width: 100%;
+  height: 100%;
+  outline-offset: -3px;
+  touch-action: none;
+  -webkit-tap-highlight-color: transparent;
+}
 
-.shoot { cursor: pointer; }
+svg:focus:not(:focus-visible) { outline: none; }
+
+.shoot { cursor: grab; }
+.dragging, .dragging * { cursor: grabbing; }
 .grip { fill: none; stroke: transparent; stroke-width: 46; stroke-linejoin: round; }
 
 .outline { fill: transparent; stroke-width: 2.5; pointer-events: none; transition: d 0.35s; }
 .shoot:hover .outline { stroke: #fff8; }
 .shoot[aria-selected="true"] .outline { fill: #fff4; stroke: #fff; }
+
+.ring, .shears { cursor: pointer; }
+.ring circle { fill: #ffd77a22; stroke: var(--sap); stroke-width: 2.5; }
+.ring:hover circle + circle { fill: var(--sap); }
+.ring .target { fill: transparent; stroke: none; }
+
+.cross { stroke: var(--cut); stroke-width: 5; stroke-linecap: round; }
+.cut-mark { stroke: var(--cut); stroke-width: 2; stroke-dasharray: 5 4; pointer-events: none; }
+
+.shears circle { fill: #2a1a18; stroke: var(--cut); stroke-width: 2; }
+.shears path { fill: none; stroke: var(--cut); stroke-width: 2; stroke-linecap: round; }
+.shears:hover circle { fill: var(--cut); }
+.shears:hover path { stroke: #2a1a18; }

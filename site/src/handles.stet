@@ -1,23 +1,81 @@
 // The layer of the picture that the gardener touches.
 import ./gardener
-import ./geometry { height, width }
-import ./limbs { Limb }
+import ./geometry { height, point_of, point_under, width }
+import ./limbs { Limb, heading_toward }
 import ./navigation { shoot_after }
+import ./preview
+import ./tree { Shoot }
+import ./wall { Heading }
 import ./wording { name_of }
+
+// A press that moves fewer pixels than this is a click, and ties nothing.
+const least_drag = 10.0
+
+data Drag { pointer: Int, shoot: Shoot, start_x: F64, start_y: F64, has_moved: Bool = false }
+
+var drag: Drag? = none
+
+fn grab(shoot: Shoot, event: PointerEvent) {
+  if event.button != 0 or @drag is not none { return }
+  preview.cancel()
+  gardener.choose(shoot.id)
+  @drag = Drag { pointer: event.id, shoot, start_x: event.client_x, start_y: event.client_y }
+}
+
+fn pull(event: PointerEvent) {
+  some(held) = edit @drag else return
+  if held.pointer != event.id or held.shoot != gardener.chosen { return }
+  distance = (event.client_x - held.start_x).hypot(event.client_y - held.start_y)
+  if distance >= least_drag { held.has_moved = true }
+  if held.has_moved {
+    preview.consider(:tie(heading_toward(held.shoot, point_under(event))))
+  }
+}
+
+fn let_go(event: PointerEvent) {
+  if @drag?.pointer != event.id { return }
+  if preview.move is some(:tie(heading)) { gardener.tie(heading) }
+  abandon_drag()
+}
+
+pub fn abandon_drag() {
+  @drag = none
+  preview.cancel()
+}
+
+// A button that's let go in another window is never reported.
+task abandon_on_blur {
+  loop {
+    await Window.wait_for(["blur"])
+    abandon_drag()
+  }
+}
+
+fn press_key(event: KeyEvent) {
+  if event.alt or event.ctrl or event.meta { return }
+  shoot = shoot_after(event.key, gardener.chosen, gardener.garden.tree) else return
+  event.prevent_default()
+  gardener.choose(shoot.id)
+}
 
 pub view Handles(limbs: [Limb]) {
   live chosen_id = gardener.chosen?.id
 
   <svg
     id="tree"
+    class.dragging={@drag?.has_moved == true}
     viewBox="0 0 {width} {height}"
     preserveAspectRatio="xMidYMax meet"
     role="listbox"
     aria-label="The tree's shoots"
     aria-activedescendant={@chosen_id.map(option_id)}
     tabindex="0"
-    on.pointerdown={if event.target_is_self { gardener.choose(none) }}
-    on.keydown={move_choice(event)}
+    on.pointerdown={if event.target_is_self and @drag is none { gardener.choose(none) }}
+    on.pointermove={pull(event)}
+    on.pointerup={let_go(event)}
+    on.pointercancel={abandon_drag()}
+    on.keydown={press_key(event)}
+    on.keydown.escape={abandon_drag()}
   >
     for limb in limbs {
       <g
@@ -26,13 +84,20 @@ pub view Handles(limbs: [Limb]) {
         role="option"
         aria-label={name_of(limb.shoot)}
         aria-selected={@chosen_id == limb.id}
-        on.pointerdown={gardener.choose(limb.id)}
-        on.click={gardener.choose(limb.id)}
+        on.pointerdown={grab(limb.shoot, event)}
+        on.pointermove={}
       >
         <path class="outline" d={limb.outline()}/>
         <path class="grip" d={grip(limb)}/>
       </g>
     }
+    // The card beside the picture has the same controls, for keys and screen readers.
+    <g aria-hidden="true">
+      if gardener.chosen is some(shoot) { <Rings shoot={shoot}/> }
+      if limbs.first_where(limb => limb.id == @chosen_id) is some(limb) {
+        if not limb.shoot.is_trunk() and @drag is none { <Shears limb={limb}/> }
+      }
+    </g>
   </svg>
 }
 
@@ -43,9 +108,43 @@ fn grip(limb: Limb) -> Text {
   "M {[0.25, 0.5, 0.75, 1.0].map(t => limb.curve.at(t).coordinates()).join(" L ")}"
 }
 
-fn move_choice(event: KeyEvent) {
-  if event.alt or event.ctrl or event.meta { return }
-  shoot = shoot_after(event.key, gardener.chosen, gardener.garden.tree) else return
-  event.prevent_default()
-  gardener.choose(shoot.id)
+// A ring on each peg that the shoot could be tied to, and a cross if it's pulled to another.
+view Rings(shoot: Shoot) {
+  for heading in Heading.all {
+    if heading == shoot.heading() { continue }
+    place = "translate({point_of(shoot.fork().toward(heading)).coordinates()})"
+    if gardener.garden.can_tie(shoot, heading) {
+      <g class="ring" transform={place} on.click={gardener.tie(heading)}>
+        <circle class="target" r="26"/>
+        <circle r="13"/>
+      </g>
+    } else if preview.move == :tie(heading) {
+      <path class="cross" transform={place} d="M -11 -11 L 11 11 M -11 11 L 11 -11"/>
+    }
+  }
+}
+
+// These go on the shoot's lower side, and clear of it, so that a double click can't cut it.
+view Shears(limb: Limb) {
+  live across = limb.curve.direction_at(0.5).sideways()
+  live mark = limb.curve.at(0.16)
+  live place = @mark + @across * (if @across.y < -0.3 { -46.0 } else { 46.0 })
+
+  <path
+    class="cut-mark"
+    d="M {(@mark + (@mark - @place) * 0.3).coordinates()} L {@place.coordinates()}"
+  />
+  <g
+    class="shears"
+    transform="translate({@place.coordinates()})"
+    on.pointerenter={preview.consider(:cut)}
+    on.pointerleave={preview.cancel()}
+    on.click={
+      preview.cancel()
+      gardener.prune()
+    }
+  >
+    <circle r="20"/>
+    <path d="M -4 -4 L 9 9 M -4 4 L 9 -9 M -3 -6.5 a 3.4 3.4 0 1 0 0 0.1 M -3 6.5 a 3.4 3.4 0 1 0 0 0.1"/>
+  </g>
 }

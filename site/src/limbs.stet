@@ -74,3 +74,11 @@ pub fn Limb.leaves(self, motif: Motif) -> List<Leaf> {
 
   leaves
 }
+
+// The heading that leads most nearly from a shoot's fork to a point.
+pub fn heading_toward(shoot: Shoot, point: Point) -> Heading {
+  pull = point - point_of(shoot.fork())
+  nearest =
+    Heading.all.max_by(heading => direction(heading).x * pull.x + direction(heading).y * pull.y)
+  nearest else shoot.heading()
+}

@@ -5,7 +5,8 @@
 .leaf path { transition: fill 0.8s; }
 .vein { fill: none; stroke: #e6f5c0; stroke-opacity: 0.35; stroke-width: 1; }
 
-.sprouting { animation: sprout 0.7s ease-out backwards; }
+.sprouting { animation: sprout 0.7s ease-out backwards; transition: opacity 0.2s; }
+.doomed { opacity: 0.25; }
 
 @keyframes sprout { from { scale: 0; } }
 

@@ -5,25 +5,27 @@ import ./tree { Shoot }
 
 pub const leaf_shape = "M 0 0 L 8 -0.6 C 11 -13 29 -12 41 0 C 29 12 11 13 8 0.6 Z"
 
-pub view PearTree(garden: Garden, limbs: [Limb]) {
+pub view PearTree(garden: Garden, limbs: [Limb], doomed: Shoot?) {
   for limb in limbs {
-    <Sprouting limb={limb}>
+    <Sprouting limb={limb} doomed={doomed}>
       for leaf in limb.leaves(garden.motif) { <Foliage leaf={leaf} light={limb.light}/> }
     </Sprouting>
   }
 
   // Thin wood goes first, so that each fork is covered by the wood that carries it.
   for limb in reverse limbs {
-    <Sprouting limb={limb}>
+    <Sprouting limb={limb} doomed={doomed}>
       <path class="wood" class.young={limb.shoot.born == garden.year} d={limb.outline()}/>
     </Sprouting>
   }
 }
 
-// What's in this swells out of the limb's fork when it first appears.
-view Sprouting(limb: Limb, children: view()) {
+// What's in this swells out of the limb's fork when it first appears. It fades if it's in
+// the branch that's about to be cut.
+view Sprouting(limb: Limb, doomed: Shoot?, children: view()) {
   <g
     class="sprouting"
+    class.doomed={doomed is some(base) and limb.shoot.is_in_branch(base)}
     style.transform-origin="{limb.curve.from.x}px {limb.curve.from.y}px"
     style.animation-delay="{min(limb.shoot.route.size, 8) * 70}ms"
   >

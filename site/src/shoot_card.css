@@ -1,5 +1,5 @@
 /* The card keeps its height when it's empty, so that nothing below it jumps. */
-.shoot-card { min-height: 14.25rem; }
+.shoot-card { min-height: 12.25rem; }
 
 .facts { display: flex; justify-content: space-between; gap: 0.5rem; margin: 0; }
 .facts div { display: block; }

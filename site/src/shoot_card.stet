@@ -2,6 +2,7 @@
 import icons { Icon }
 import ./gardener
 import ./growth { light_at, vigor }
+import ./preview
 import ./score { reaches_fork }
 import ./tree { Shoot }
 import ./wall { Heading }
@@ -60,7 +61,10 @@ view PruneButton(shoot: Shoot) {
   <button
     class="prune"
     disabled={shoot.is_trunk()}
+    on.pointerenter={if not shoot.is_trunk() { preview.consider(:cut) }}
+    on.pointerleave={preview.cancel()}
     on.click={
+      preview.cancel()
       gardener.prune()
       Window.focus("tree")
     }

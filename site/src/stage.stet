@@ -4,19 +4,23 @@ import ./geometry { height, width }
 import ./handles { Handles }
 import ./limbs { limbs_of }
 import ./pear_tree { Forecast, PearTree }
+import ./preview
 import ./sap { Sap }
 import ./scenery { Grass, Scenery }
 
 pub view Stage() {
-  live limbs = limbs_of(gardener.garden.tree)
+  live limbs = limbs_of(preview.tree)
+
+  // Wood that's being bent is out of its place in the loop, so it shows no sap.
+  live still_limbs = @limbs.filter(limb => gardener.garden.tree.shoots.has(limb.shoot))
 
   <div class="stage">
     <Layer aria-hidden="true"><Scenery/></Layer>
     <Layer class="tree" aria-hidden="true">
-      <Forecast shoots={gardener.forecast}/>
-      <PearTree garden={gardener.garden} limbs={@limbs}/>
+      <Forecast shoots={preview.forecast}/>
+      <PearTree garden={gardener.garden} limbs={@limbs} doomed={preview.doomed}/>
     </Layer>
-    <Layer aria-hidden="true"><Sap limbs={@limbs}/></Layer>
+    <Layer aria-hidden="true"><Sap limbs={@still_limbs}/></Layer>
     <Layer aria-hidden="true"><Grass/></Layer>
     <Handles limbs={@limbs}/>
   </div>

@@ -1,23 +1,10 @@
 // Choosing, tying and pruning shoots on the page.
-import test_tabs { BrowserTab, css, open_tab, role, wait }
+import test_tabs { BrowserTab, css, open_tab, wait }
 import ./listener { Listener, part }
 import ./speaker { Speaker }
+import ./visitor { after_seasons, card_title, choose, figures, leader, left_arm, trunk }
 
 with test_tabs, Speaker = Listener {}
-
-const left_arm = "Slanting shoot on A3, 1 left"
-const leader = "Upright shoot on A3, middle"
-const trunk = "Upright shoot on D3, middle"
-
-fn after_seasons(count: Int) -> BrowserTab {
-  tab = open_tab("/")
-  for _ in 0..count { tab.click("Let a season pass") }
-  tab
-}
-
-fn choose(tab: BrowserTab, name: Str) { tab.click(role(:option, name)) }
-fn figures(tab: BrowserTab) -> Text { tab.texts(css(".figures li")).join(", ") }
-fn card_title(tab: BrowserTab) -> Text { tab.texts(css(".shoot-card h2")).join("") }
 
 test "the card says when a shoot enters, how fast it plays and what light it gets" {
   tab = after_seasons(1)

@@ -1,0 +1,82 @@
+import test_tabs { BrowserTab, css, role, wait }
+import ./visitor { after_seasons, card_title, choose, figures, leader, left_arm }
+
+with test_tabs
+
+fn point_to(tab: BrowserTab, x: F64, y: F64) { tab.point_at(css("#tree"), x, y) }
+
+// Takes hold of the left arm of a tree in its second year, and pulls it to a place.
+fn pulling_left_arm(x: F64, y: F64) -> BrowserTab {
+  tab = after_seasons(1)
+  wait(2s)
+  point_to(tab, 500.0, 480.0)
+  tab.pointer_down()
+  point_to(tab, x, y)
+  expect tab.count(css(".dragging")) == 1
+  tab
+}
+
+test "a dragged shoot bends at once, and is tied when it's let go" {
+  tab = pulling_left_arm(440.0, 550.0)
+  expect tab.count(role(:option, "Level shoot on D3, 1 left")) == 1 and card_title(tab) == left_arm
+  tab.pointer_up()
+  expect card_title(tab) == "Level shoot on D3, 1 left"
+  tab.click("Undo")
+  expect tab.count(role(:option, left_arm)) == 1 and figures(tab).starts_with("Year 2")
+}
+
+test "a shoot that's dragged onto other wood springs back" {
+  tab = pulling_left_arm(560.0, 430.0)
+  expect tab.count(css(".cross")) == 1
+  tab.pointer_up()
+  expect card_title(tab) == left_arm and tab.has_text(css(".toast"), "other wood")
+}
+
+test "Escape abandons a drag" {
+  tab = pulling_left_arm(440.0, 550.0)
+  tab.press("escape")
+  point_to(tab, 430.0, 550.0)
+  tab.pointer_up()
+  expect tab.count(role(:option, left_arm)) == 1
+}
+
+test "choosing another shoot in the middle of a drag ties neither" {
+  tab = pulling_left_arm(440.0, 550.0)
+  tab.press("right")
+  point_to(tab, 430.0, 550.0)
+  tab.pointer_up()
+  expect tab.count(role(:option, left_arm)) == 1 and card_title(tab) == leader
+}
+
+test "a click on a ring ties the shoot to that peg, and one on bare wall chooses nothing" {
+  tab = after_seasons(1)
+  choose(tab, left_arm)
+  expect tab.count(css(".ring")) == 2
+  tab.click(css(".ring[transform='translate(650.0 540.0)']"))
+  expect card_title(tab) == "Level shoot on D3, 1 right"
+  point_to(tab, 200.0, 200.0)
+  tab.pointer_down()
+  tab.pointer_up()
+  expect card_title(tab) == "Tend the tree" and tab.count(css(".ring")) == 0
+}
+
+test "the shears show what a cut would take, and then take it" {
+  tab = after_seasons(2)
+  choose(tab, left_arm)
+  tab.hover(css(".shears"))
+  expect tab.count(css(".doomed .wood")) == 3 and figures(tab) == "Year 3, 8 shoots, 4 voices"
+  tab.click(css(".shears"))
+  expect tab.count(css(".doomed")) == 0 and figures(tab) == "Year 3, 5 shoots, 2 voices"
+}
+
+test "a second finger can't steer a drag, and a touch that's canceled ties nothing" {
+  tab = after_seasons(1)
+  tab.finger_down(css("#tree"), 500.0, 480.0)
+  tab.finger_move(css("#tree"), 440.0, 550.0)
+  tab.finger_down(css("#tree"), 620.0, 480.0, finger: 2)
+  tab.finger_move(css("#tree"), 700.0, 550.0, finger: 2)
+  tab.finger_up(finger: 2)
+  expect tab.count(role(:option, "Level shoot on D3, 1 left")) == 1 and card_title(tab) == left_arm
+  tab.cancel_touch()
+  expect tab.count(role(:option, left_arm)) == 1
+}

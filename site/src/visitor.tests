@@ -1,0 +1,16 @@
+// Steps and questions that the page tests share.
+import test_tabs { BrowserTab, css, open_tab, role }
+
+pub const left_arm = "Slanting shoot on A3, 1 left"
+pub const leader = "Upright shoot on A3, middle"
+pub const trunk = "Upright shoot on D3, middle"
+
+pub fn after_seasons(count: Int) -> BrowserTab {
+  tab = open_tab("/")
+  for _ in 0..count { tab.click("Let a season pass") }
+  tab
+}
+
+pub fn choose(tab: BrowserTab, name: Str) { tab.click(role(:option, name)) }
+pub fn figures(tab: BrowserTab) -> Text { tab.texts(css(".figures li")).join(", ") }
+pub fn card_title(tab: BrowserTab) -> Text { tab.texts(css(".shoot-card h2")).join("") }
