@@ -3,6 +3,7 @@ import icons { Icon }
 import widgets/toasts
 import ./controls { Controls }
 import ./gardener
+import ./music_cards { MotifCard, SoundCard }
 import ./score { voice_count }
 import ./shoot_card { ShootCard }
 import ./speaker { BrowserSpeaker, Speaker }
@@ -38,7 +39,11 @@ view Page() {
       <Stage/>
       <Controls/>
     </main>
-    <aside><ShootCard/></aside>
+    <aside>
+      <ShootCard/>
+      <MotifCard/>
+      <SoundCard/>
+    </aside>
     <toasts.ToastList/>
   </div>
 }

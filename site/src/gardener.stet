@@ -22,7 +22,7 @@ pub live forecast = @garden.forecast()
 
 pub fn choose(id: Int?) { @chosen_id = id }
 
-fn change_to(garden: Garden) {
+pub fn change_to(garden: Garden) {
   if garden == @garden { return }
   @history.record(copy @garden)
   @garden = garden

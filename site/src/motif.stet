@@ -20,10 +20,9 @@ pub fn Motif.from(steps: [Degree?]) -> Motif? {
   Motif { steps }
 }
 
-// Gives a step that note, or makes it a rest if it had that note already.
-pub fn Motif.toggled(self, step: Int, degree: Degree) -> Motif? {
+pub fn Motif.with_step(self, step: Int, note: Degree?) -> Motif? {
   var steps = copy @steps
-  steps[step] = if steps[step] == degree { none } else { degree }
+  steps[step] = note
   Motif.from(steps)
 }
 
@@ -31,9 +30,9 @@ pub fn Motif.longer(self) -> Motif? { Motif.from(@steps + [some(0)]) }
 pub fn Motif.shorter(self) -> Motif? { Motif.from(@steps[..@steps.size - 1]) }
 
 test "a note can be moved or made a rest, but the last one stays" {
-  expect first_motif.toggled(1, 5) == Motif { steps: [0, 5, 1, 2] }
-  expect first_motif.toggled(1, 3) == Motif { steps: [0, none, 1, 2] }
-  expect Motif { steps: [none, 4, none] }.toggled(1, 4) is none
+  expect first_motif.with_step(1, 5) == Motif { steps: [0, 5, 1, 2] }
+  expect first_motif.with_step(1, none) == Motif { steps: [0, none, 1, 2] }
+  expect Motif { steps: [none, 4, none] }.with_step(1, none) is none
 }
 
 test "a motif has three to six steps, and can't be shortened to silence" {

@@ -1,9 +1,10 @@
 // Sends a pulse up the tree, loop after loop, and hands each note to the speaker as it comes due.
 import widgets/toasts
 import ./gardener
-import ./performance { cues }
+import ./performance { Tone, cues }
 import ./score { loop_ticks }
 import ./speaker { Speaker, now_ms }
+import ./tuning { degree_of_wire }
 
 // Notes are handed over this far ahead, so that a busy page doesn't spoil their rhythm.
 const lookahead_ms = 200.0
@@ -28,6 +29,13 @@ pub fn toggle() {
   } else if not Speaker.wake() {
     toasts.show("This browser can't make sound, but you can still watch the sap.", kind: :warning)
   }
+}
+
+// Sounds one note of the scale by itself, unless the tree is playing. It belongs to no shoot.
+pub fn try_note(degree: Int) {
+  if @is_playing or not Speaker.wake() { return }
+  hertz = gardener.garden.variety.hertz(degree_of_wire(3) + degree)
+  Speaker.play(Tone { shoot: -1, timbre: :harp, hertz, loudness: 0.7, pan: 0.0 }, now_ms())
 }
 
 fn tick_at(time: F64) -> F64 { (time - @loop_start) / gardener.garden.tempo.tick_ms }
