@@ -4,6 +4,7 @@ import widgets/toasts
 import ./controls { Controls }
 import ./gardener
 import ./music_cards { MotifCard, SoundCard }
+import ./roll { Roll }
 import ./score { voice_count }
 import ./shoot_card { ShootCard }
 import ./speaker { BrowserSpeaker, Speaker }
@@ -38,6 +39,7 @@ view Page() {
     <main>
       <Stage/>
       <Controls/>
+      <Roll/>
     </main>
     <aside>
       <ShootCard/>

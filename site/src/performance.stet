@@ -10,7 +10,7 @@ pub data Tone { shoot: Int, timbre: Timbre, hertz: F64, loudness: F64, pan: F64 
 
 pub data Cue { tick: Int, tone: Tone }
 
-table timbre_of(slope: Slope) -> Timbre {
+pub table timbre_of(slope: Slope) -> Timbre {
   :upright  => :harp
   :slanting => :marimba
   :level    => :reed
