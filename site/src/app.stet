@@ -2,6 +2,7 @@
 import icons { Icon }
 import widgets/toasts
 import ./controls { Controls }
+import ./fruit { pear_count }
 import ./gardener
 import ./music_cards { MotifCard, SoundCard }
 import ./roll { Roll }
@@ -52,10 +53,12 @@ view Page() {
 
 view Figures() {
   live tree = gardener.garden.tree
+  live pears = pear_count(gardener.garden)
 
   <ul class="figures">
     <li>"Year {gardener.garden.year}"</li>
     <li>{@tree.shoots.size.with_noun("shoot", "shoots")}</li>
     <li>{voice_count(@tree).with_noun("voice", "voices")}</li>
+    if @pears > 0 { <li>{@pears.with_noun("pear", "pears")}</li> }
   </ul>
 }

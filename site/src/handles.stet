@@ -114,7 +114,7 @@ view Rings(shoot: Shoot) {
     if heading == shoot.heading() { continue }
     place = "translate({point_of(shoot.fork().toward(heading)).coordinates()})"
     if gardener.garden.can_tie(shoot, heading) {
-      <g class="ring" transform={place} on.click={gardener.tie(heading)}>
+      <g class="ring" role="presentation" transform={place} on.click={gardener.tie(heading)}>
         <circle class="target" r="26"/>
         <circle r="13"/>
       </g>
@@ -136,6 +136,7 @@ view Shears(limb: Limb) {
   />
   <g
     class="shears"
+    role="presentation"
     transform="translate({@place.coordinates()})"
     on.pointerenter={preview.consider(:cut)}
     on.pointerleave={preview.cancel()}

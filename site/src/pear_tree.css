@@ -1,7 +1,22 @@
-.wood { fill: #b39877; transition: d 0.35s, fill 1s; }
-.wood.young { fill: #a9b46c; }
+.wood { fill: #9a7b5c; transition: d 0.35s, fill 1s; }
+.wood.young { fill: #98a55c; }
 
-.leaf { transition: translate 0.35s, rotate 0.35s, scale 0.35s; }
+.sheen {
+  fill: none;
+  stroke: #ffe6bf;
+  stroke-opacity: 0.28;
+  translate: -1px -1px;
+  transition: d 0.35s;
+}
+
+.twine { stroke: #eedfb8; stroke-width: 1.5; stroke-linecap: round; }
+
+.blossom ellipse { fill: #fff6f2; stroke: #e9c4c8; stroke-width: 0.5; }
+.blossom circle { fill: #c2506a; }
+.pear .stalk { fill: none; stroke: #6d5136; stroke-width: 2.5; }
+.blossom, .pear { animation: sprout 0.9s 0.3s ease-out backwards; }
+
+.leaf, .twine, .blossom, .pear { transition: translate 0.35s, rotate 0.35s, scale 0.35s; }
 .leaf path { transition: fill 0.8s; }
 .vein { fill: none; stroke: #e6f5c0; stroke-opacity: 0.35; stroke-width: 1; }
 
@@ -9,11 +24,6 @@
 .doomed { opacity: 0.25; }
 
 @keyframes sprout { from { scale: 0; } }
-
-@media (prefers-reduced-motion: reduce) {
-  .sprouting { animation: none; }
-  .wood, .leaf { transition: none; }
-}
 
 .forecast .stem {
   fill: none;
@@ -25,3 +35,23 @@
 }
 
 .forecast .bud { fill: #c4ec8a40; stroke: var(--bud); stroke-width: 1.5; }
+
+@media (prefers-reduced-motion: reduce) {
+  .sprouting, .blossom, .pear { animation: none; }
+  .wood, .sheen {
+  fill: none;
+  stroke: #ffe6bf;
+  stroke-opacity: 0.28;
+  translate: -1px -1px;
+  transition: d 0.35s;
+}
+
+.twine { stroke: #eedfb8; stroke-width: 1.5; stroke-linecap: round; }
+
+.blossom ellipse { fill: #fff6f2; stroke: #e9c4c8; stroke-width: 0.5; }
+.blossom circle { fill: #c2506a; }
+.pear .stalk { fill: none; stroke: #6d5136; stroke-width: 2.5; }
+.blossom, .pear { animation: sprout 0.9s 0.3s ease-out backwards; }
+
+.leaf, .twine, .blossom, .pear { transition: none; }
+}

@@ -1,7 +1,8 @@
 // How each note of the score is played.
+import ./fruit { has_pear }
 import ./garden { Garden }
 import ./growth { light_at }
-import ./score { Note, score }
+import ./score { Note, reaches_fork, score }
 import ./synth { Timbre }
 import ./wall { Slope, reach }
 
@@ -17,8 +18,23 @@ pub table timbre_of(slope: Slope) -> Timbre {
 }
 
 pub fn cues(garden: Garden) -> List<Cue> {
+  // Whatever is played comes from a shoot on the tree, once the pulse has reached its fork.
+  claim every cue in result {
+    any shoot in garden.tree.shoots {
+      shoot.id == cue.tone.shoot and cue.tick >= reaches_fork(shoot, garden.motif)
+    }
+  }
+
   notes = score(garden.tree, garden.motif)
-  notes.map(note => Cue { tick: note.start, tone: tone_of(note, garden, notes) })
+  notes.flat_map(note => tones_of(note, garden, notes).map(tone => Cue { tick: note.start, tone }))
+}
+
+// A pear rings with the first note of its shoot, an octave higher.
+fn tones_of(note: Note, garden: Garden, notes: [Note]) -> List<Tone> {
+  tone = tone_of(note, garden, notes)
+  is_first = garden.motif.steps[..note.step].all(step => step is none)
+  if not (is_first and has_pear(garden, note.shoot)) { return [tone] }
+  [tone, Tone { ..tone, timbre: :bell, hertz: tone.hertz * 2.0 }]
 }
 
 // A shoot in the shade is quieter, and so is one that plays in a crowd. So a cut can only make the

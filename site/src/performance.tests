@@ -1,3 +1,4 @@
+import ./motif { Motif }
 import ./sketches { named, scramble, sketch }
 import ./wall { Heading }
 
@@ -27,4 +28,10 @@ test "a cut never makes another note quieter" (choices: List<(u8, Heading)>, pic
     same = before.first_where(it => it.tick == cue.tick and it.tone.shoot == cue.tone.shoot)
     expect same is some(earlier) and cue.tone.loudness >= earlier.tone.loudness
   }
+}
+
+test "a pear rings once, with its shoot's first note" {
+  garden = Garden { tree: sketch("uL"), year: 3, motif: Motif { steps: [none, 3, 0] } }
+  bells = cues(garden).filter(cue => cue.tone.timbre == :bell)
+  expect bells.map(cue => (cue.tick, cue.tone.hertz)) == [(10, 440.0)]
 }

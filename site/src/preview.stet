@@ -20,10 +20,10 @@ pub live move: Move? = if @aim is some((shoot, move)) and shoot == gardener.chos
 live outcome: Garden? = outcome_of(@move)
 
 // A branch that's about to be cut is still drawn, so only a tie changes the tree that's shown.
-pub live tree = if @move is some(:tie(_)) and @outcome is some(tied) {
-  tied.tree
+pub live shown = if @move is some(:tie(_)) and @outcome is some(tied) {
+  tied
 } else {
-  gardener.garden.tree
+  gardener.garden
 }
 
 pub live doomed: Shoot? = if @move == :cut { gardener.chosen } else { none }

@@ -9,7 +9,7 @@ import ./sap { Sap }
 import ./scenery { Grass, Scenery }
 
 pub view Stage() {
-  live limbs = limbs_of(preview.tree)
+  live limbs = limbs_of(preview.shown.tree)
 
   // Wood that's being bent is out of its place in the loop, so it shows no sap.
   live still_limbs = @limbs.filter(limb => gardener.garden.tree.shoots.has(limb.shoot))
@@ -18,7 +18,7 @@ pub view Stage() {
     <Layer aria-hidden="true"><Scenery/></Layer>
     <Layer class="tree" aria-hidden="true">
       <Forecast shoots={preview.forecast}/>
-      <PearTree garden={gardener.garden} limbs={@limbs} doomed={preview.doomed}/>
+      <PearTree garden={preview.shown} limbs={@limbs} doomed={preview.doomed}/>
     </Layer>
     <Layer aria-hidden="true"><Sap limbs={@still_limbs}/></Layer>
     <Layer aria-hidden="true"><Grass/></Layer>

@@ -109,3 +109,13 @@ test "a full wall lets no season pass until something is pruned" {
   tab.click(css(".prune"))
   expect tab.is_enabled("Let a season pass") and forecast_pegs(tab).size == 5
 }
+
+test "a shoot that's tied level flowers, and then bears a pear" {
+  tab = after_seasons(1)
+  choose(tab, left_arm)
+  tab.click("Tie level to the left")
+  tab.click("Let a season pass")
+  expect tab.count(css(".blossom")) == 3 and tab.count(css(".pear")) == 0
+  tab.click("Let a season pass")
+  expect tab.count(css(".pear")) == 1 and figures(tab).ends_with(", 1 pear")
+}
