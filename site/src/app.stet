@@ -1,5 +1,6 @@
 // The page: a pear tree that's trained along wires, and played by its own sap.
 import icons { Icon }
+import site
 import widgets/toasts
 import ./controls { Controls }
 import ./fruit { pear_count }
@@ -7,9 +8,12 @@ import ./gardener
 import ./music_cards { MotifCard, SoundCard }
 import ./roll { Roll }
 import ./score { voice_count }
+import ./sharing { ShareButton }
 import ./shoot_card { ShootCard }
 import ./speaker { BrowserSpeaker, Speaker }
 import ./stage { Stage }
+
+const config = site.Config { base: "./" }
 
 with Speaker = BrowserSpeaker {}
 
@@ -35,6 +39,7 @@ view Page() {
         >
           <Icon name={icons.redo_2}/>
         </button>
+        <ShareButton/>
       </div>
     </header>
     <main>

@@ -1,12 +1,16 @@
 // The garden on the page, and what the gardener can do to it.
+import storage
 import extra/undo
 import widgets/toasts
 import ./garden { Garden }
+import ./label
 import ./speaker { Speaker }
 import ./tree { Refusal, Shoot }
 import ./wall { Heading }
 
-pub var garden = Garden {}
+live saved = storage.slot("pear-tree", "", on.outside_change: take_up_saved())
+
+pub var garden = saved_garden()
 
 // Counts the changes that are made between loops. Each ends the loop that's playing.
 pub var revision = 0
@@ -20,6 +24,16 @@ pub live can_redo = @history.can_redo()
 
 pub live forecast = @garden.forecast()
 
+fn saved_garden() -> Garden { label.read(@saved.value) else Garden {} }
+fn save() { @saved.set(label.write(@garden)) }
+
+// Another tab has changed the garden. The history goes, or Undo would erase that tab's work.
+fn take_up_saved() {
+  @garden = saved_garden()
+  @history.clear()
+  after_jump()
+}
+
 pub fn choose(id: Int?) { @chosen_id = id }
 
 pub fn change_to(garden: Garden) {
@@ -27,6 +41,13 @@ pub fn change_to(garden: Garden) {
   @history.record(copy @garden)
   @garden = garden
   @revision += 1
+  save()
+}
+
+// Shows a different tree. The gardener's own stays saved until this one is changed.
+pub fn visit(garden: Garden) {
+  @history.record(replace(edit @garden, garden))
+  after_jump()
 }
 
 pub fn pass_season() {
@@ -46,14 +67,19 @@ pub fn prune() {
   Speaker.hush(@garden.tree.branch(shoot).map(it => it.id))
   @history.record(replace(edit @garden, pruned))
   @chosen_id = none
+  save()
 }
 
 pub fn step_back() {
-  if @history.undo(edit @garden) { after_jump() }
+  if not @history.undo(edit @garden) { return }
+  after_jump()
+  save()
 }
 
 pub fn step_forward() {
-  if @history.redo(edit @garden) { after_jump() }
+  if not @history.redo(edit @garden) { return }
+  after_jump()
+  save()
 }
 
 // In another tree, the chosen id may belong to a different shoot.

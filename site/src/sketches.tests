@@ -1,17 +1,13 @@
 // A short way for tests to write a tree. A route is a word with a letter for each shoot: L and R
 // are level, l and r are slanting, and u is upright.
 import ./tree { Shoot, Tree }
-import ./wall { Heading, end_of }
+import ./wall { Heading }
 
-const letters = "LlurR"
-
-pub fn route(word: Str) -> List<Heading> {
-  word.bytes.map(letter => Heading.all[letters.bytes.find(letter) else panic("no such heading")])
+fn route(word: Str) -> List<Heading> {
+  word.bytes.map(letter => Heading.from_letter(letter) else panic("no such heading"))
 }
 
-pub fn word(shoot: Shoot) -> Text {
-  shoot.route.map(heading => letters[Int(heading)..Int(heading) + 1]).join("")
-}
+pub fn word(shoot: Shoot) -> Text { shoot.route.map(heading => heading.letter).join("") }
 
 pub fn words(tree: Tree) -> Text { tree.shoots.map(word).join(" ") }
 

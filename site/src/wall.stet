@@ -18,12 +18,16 @@ pub table Slope | ticks_per_step: Int | label: Str | pace: Str {
 }
 
 // The ways from one peg to the next, in order from left to right.
-pub table Heading | across: Int | rise: Int | slope: Slope | label: Str {
-  left            | -1          | 0         | :level       | "level to the left"
-  up_left         | -1          | 1         | :slanting    | "slanting to the left"
-  up              | 0           | 1         | :upright     | "upright"
-  up_right        | 1           | 1         | :slanting    | "slanting to the right"
-  right           | 1           | 0         | :level       | "level to the right"
+pub table Heading | across: Int | rise: Int | slope: Slope | letter: Str | label: Str {
+  left            | -1          | 0         | :level       | "L"         | "level to the left"
+  up_left         | -1          | 1         | :slanting    | "l"         | "slanting to the left"
+  up              | 0           | 1         | :upright     | "u"         | "upright"
+  up_right        | 1           | 1         | :slanting    | "r"         | "slanting to the right"
+  right           | 1           | 0         | :level       | "R"         | "level to the right"
+}
+
+pub fn Heading.from_letter(letter: u8) -> Heading? {
+  Heading.all.first_where(it => it.letter.has(letter))
 }
 
 pub fn Peg.toward(self, heading: Heading) -> Peg {

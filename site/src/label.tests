@@ -1,0 +1,66 @@
+import ./sketches { words }
+
+type Act = season | tie(u8, Heading) | cut(u8)
+
+fn after(garden: Garden, act: Act) -> Garden {
+  shoots = garden.tree.shoots
+  match act {
+    :season => garden.after_season() else garden
+    :tie(pick, heading) => garden.after_tie(shoots[Int(pick) % shoots.size], heading) catch _ {
+      garden
+    }
+    :cut(pick) => garden.after_cut(shoots[Int(pick) % shoots.size]) catch _ { garden }
+  }
+}
+
+test "a garden reads back as it was written" (
+  acts: List<Act>,
+  motif: Motif,
+  variety: Variety,
+  tempo: Tempo,
+) {
+  var garden = Garden { motif, variety, tempo }
+  for act in acts { garden = after(garden, act) }
+  again = read(write(garden)) else panic("it couldn't be read")
+  expect Garden { ..again, tree: garden.tree } == garden
+  expect again.tree.shoots.map(it => (it.route, it.born))
+    == garden.tree.shoots.map(it => (it.route, it.born))
+}
+
+test "a label names each part of the garden" {
+  garden = read("3.bosc.allegro.0x12.r-0u2-0L2-1l3") else panic("it couldn't be read")
+  expect (garden.year, garden.variety, garden.tempo) == (3, :bosc, :allegro)
+  expect garden.motif.steps == [0, none, 1, 2] and words(garden.tree) == "r ru rL rul"
+}
+
+test "a tree that couldn't have grown is refused" {
+  shoots = each(
+    "",
+    "L",
+    "uu",
+    "u-",
+    "u-1u1",
+    "u-0u1-0u1",
+    "u-0u3",
+    "u-0u0",
+    "u-0u",
+    "u-u1",
+    "u-0é1",
+    "u-0L1-1R1",
+  )
+  expect read("2.comice.andante.0312.{shoots}") is none
+}
+
+test "so is a bad year, variety or motif" {
+  expect read(each("", "0.comice.andante.031.u", "9223372036854775807.comice.andante.031.u"))
+    is none
+  expect read(each("1.quince.andante.031.u", "1.comice.andante.036.u", "1.comice.andante.xxx.u"))
+    is none
+}
+
+test "no damage to a label causes a panic" (position: u8, inserted: Text) {
+  whole = "3.bosc.allegro.0x12.r-0u2-0L2-1l3"
+  at = Int(position) % whole.size
+  damaged = read(whole[..at] + inserted + whole[at + 1..])
+  expect damaged is none or read(write(damaged else Garden {})) == damaged
+}

@@ -1,0 +1,62 @@
+// Giving a tree to someone else, and opening one that was given.
+import browser
+import icons { Icon }
+import router
+import widgets/dialog
+import widgets/toasts
+import ./gardener
+import ./label
+
+task open_link {
+  text = router.query("tree") else return
+
+  // A reload should come back to the gardener's own work, and not to the link.
+  router.replace("/")
+  garden = label.read(text) else {
+    toasts.show("That link doesn't describe a tree. It may have been cut short.", kind: :error)
+    return
+  }
+
+  if garden == gardener.garden { return }
+  gardener.visit(garden)
+  toasts.show("This tree came from your link. Undo goes back to your own.", duration: 8s)
+}
+
+pub view ShareButton() {
+  var is_open = false
+
+  <button class="ghost" on.click={@is_open = true}>
+    <Icon name={icons.share_2}/><span class="label">"Share"</span>
+  </button>
+  if @is_open {
+    <dialog.Dialog aria-label="Share your tree" on.close={@is_open = false}>
+      <h2>"Share your tree"</h2>
+      <Link/>
+      <footer><button on.click={@is_open = false}>"Done"</button></footer>
+    </dialog.Dialog>
+  }
+}
+
+view Link() {
+  var page = window.location.origin + window.location.pathname
+  live link = "{@page}?tree={label.write(gardener.garden)}"
+
+  action copy_link() {
+    skip if running
+
+    if await Clipboard.write(@link) {
+      toasts.show("The link is copied.", kind: :success)
+    } else {
+      toasts.show(
+        "This browser wouldn't copy it. Select the link and copy it by hand.",
+        kind: :warning,
+      )
+    }
+  }
+
+  <p>"The link holds the whole tree and its motif, for a friend to hear and go on pruning."</p>
+  <div class="input">
+    <input aria-label="Link" readonly value={@link}/>
+    <button on.click={copy_link()}>"Copy"</button>
+  </div>
+}

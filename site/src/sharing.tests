@@ -1,0 +1,55 @@
+import test_tabs { css, open_tab, wait }
+import ./visitor { after_seasons, choose, figures, leader }
+
+with test_tabs
+
+const link = "/?tree=3.bosc.allegro.0x12.u-0L1"
+
+test "seasons, cuts, notes and undoing all outlast a reload" {
+  tab = after_seasons(1)
+  tab.click("Step 2, E")
+  choose(tab, leader)
+  tab.click("Prune 1 shoot")
+  tab.reload()
+  expect figures(tab) == "Year 2, 3 shoots, 2 voices" and tab.is_checked("Step 2, E")
+  tab.click("Let a season pass")
+  tab.click("Undo")
+  tab.reload()
+  expect figures(tab) == "Year 2, 3 shoots, 2 voices"
+}
+
+test "a second tab follows the first, and can't undo its work" {
+  first = after_seasons(1)
+  second = open_tab("/")
+  second.click("Let a season pass")
+  wait(100ms)
+  expect figures(first) == "Year 3, 8 shoots, 4 voices" and first.is_disabled("Undo")
+}
+
+test "a copied link opens the same tree for a friend" {
+  tab = after_seasons(2)
+  tab.click("Nashi")
+  tab.click("Share")
+  tab.click("Copy")
+  expect tab.copied() == tab.value("Link")
+  friend = open_tab("/?{tab.value("Link").cut('?').1 else ""}", browser: "friend")
+  expect figures(friend) == "Year 3, 8 shoots, 4 voices" and friend.is_visible("moonlit scale")
+}
+
+test "opening a link doesn't cost a gardener their own tree" {
+  tab = after_seasons(1)
+  tab.visit(link)
+  expect figures(tab) == "Year 3, 2 shoots, 1 voice, 1 pear"
+  tab.reload()
+  expect figures(tab) == "Year 2, 4 shoots, 3 voices"
+  tab.visit(link)
+  tab.click("Let a season pass")
+  for _ in 0..2 { tab.click("Undo") }
+  expect figures(tab) == "Year 2, 4 shoots, 3 voices"
+}
+
+test "a broken link says so, and changes nothing" {
+  tab = after_seasons(1)
+  tab.visit("/?tree=3.bosc.alle")
+  expect tab.has_text(css(".toast"), "cut short") and figures(tab) == "Year 2, 4 shoots, 3 voices"
+}
