@@ -64,5 +64,6 @@ aside section {
 }
 
 aside section + section { border-top: 1px solid var(--border); }
-h2 { margin: 0; font: 500 1.2rem var(--font-heading); }
+aside h2 { margin: 0; }
+h2 { font: 500 1.2rem var(--font-heading); }
 aside p { margin: 0; }

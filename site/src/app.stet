@@ -6,6 +6,7 @@ import ./controls { Controls }
 import ./fruit { pear_count }
 import ./gardener
 import ./music_cards { MotifCard, SoundCard }
+import ./nursery { NurseryButton }
 import ./roll { Roll }
 import ./score { voice_count }
 import ./sharing { ShareButton }
@@ -39,6 +40,7 @@ view Page() {
         >
           <Icon name={icons.redo_2}/>
         </button>
+        <NurseryButton/>
         <ShareButton/>
       </div>
     </header>

@@ -50,6 +50,11 @@ pub fn visit(garden: Garden) {
   after_jump()
 }
 
+pub fn plant(garden: Garden) {
+  change_to(garden)
+  @chosen_id = none
+}
+
 pub fn pass_season() {
   if @garden.after_season() is some(garden) { change_to(garden) }
 }
