@@ -6,6 +6,7 @@ import widgets/dialog
 import widgets/toasts
 import ./gardener
 import ./label
+import ./recording
 
 task open_link {
   text = router.query("tree") else return
@@ -22,6 +23,17 @@ task open_link {
   toasts.show("This tree came from your link. Undo goes back to your own.", duration: 8s)
 }
 
+action download() {
+  skip if running
+
+  file = await recording.record(copy gardener.garden) catch _ {
+    toasts.show("This browser couldn't record the tree.", kind: :error)
+    return
+  }
+
+  Files.download(file)
+}
+
 pub view ShareButton() {
   var is_open = false
 
@@ -32,7 +44,10 @@ pub view ShareButton() {
     <dialog.Dialog aria-label="Share your tree" on.close={@is_open = false}>
       <h2>"Share your tree"</h2>
       <Link/>
-      <footer><button on.click={@is_open = false}>"Done"</button></footer>
+      <footer>
+        <button aria-busy={download.running} on.click={download()}><Icon name={icons.download}/>"Download one loop as sound"</button>
+        <button on.click={@is_open = false}>"Done"</button>
+      </footer>
     </dialog.Dialog>
   }
 }
