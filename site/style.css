@@ -67,3 +67,19 @@ aside section + section { border-top: 1px solid var(--border); }
 aside h2 { margin: 0; }
 h2 { font: 500 1.2rem var(--font-heading); }
 aside p { margin: 0; }
+
+@media (max-width: 52rem) {
+  .page { grid-template: "header" "main" "side" / minmax(0, 1fr); align-content: start; height: auto; }
+  .page > header { gap: 0 0.5rem; padding: 0.6rem 0.75rem 0.3rem; }
+  .page > main { grid-template-rows: auto; }
+  .page > aside { width: auto; border: 0; }
+  aside section { padding-inline: 0.75rem; border-top: 1px solid var(--border); }
+}
+
+@media (max-width: 36rem) {
+  h1 { font-size: 1rem; }
+  .figures { order: 1; width: 100%; font-size: 0.85rem; }
+  .tools { gap: 0; }
+  .tools > button { width: 2rem; padding: 0; }
+  .tools .label { position: absolute; width: 1px; overflow: hidden; clip-path: inset(50%); }
+}

@@ -2,9 +2,12 @@
 import icons { Icon }
 import site
 import widgets/toasts
+import widgets/tooltips
+import ./commands
 import ./controls { Controls }
 import ./fruit { pear_count }
 import ./gardener
+import ./help { HelpButton }
 import ./music_cards { MotifCard, SoundCard }
 import ./nursery { NurseryButton }
 import ./roll { Roll }
@@ -19,30 +22,11 @@ const config = site.Config { base: "./" }
 with Speaker = BrowserSpeaker {}
 
 view Page() {
-  <div class="page dark">
+  <div class="page dark" on.keydown={commands.press(event)}>
     <header>
       <h1>"Pruning a Pear Tree " <em>"Fugue"</em></h1>
       <Figures/>
-      <div class="tools">
-        <button
-          class="ghost icon"
-          aria-label="Undo"
-          disabled={not gardener.can_undo}
-          on.click={gardener.step_back()}
-        >
-          <Icon name={icons.undo_2}/>
-        </button>
-        <button
-          class="ghost icon"
-          aria-label="Redo"
-          disabled={not gardener.can_redo}
-          on.click={gardener.step_forward()}
-        >
-          <Icon name={icons.redo_2}/>
-        </button>
-        <NurseryButton/>
-        <ShareButton/>
-      </div>
+      <Tools/>
     </header>
     <main>
       <Stage/>
@@ -55,6 +39,7 @@ view Page() {
       <SoundCard/>
     </aside>
     <toasts.ToastList/>
+    <tooltips.Tooltips/>
   </div>
 }
 
@@ -68,4 +53,30 @@ view Figures() {
     <li>{voice_count(@tree).with_noun("voice", "voices")}</li>
     if @pears > 0 { <li>{@pears.with_noun("pear", "pears")}</li> }
   </ul>
+}
+
+view Tools() {
+  <div class="tools">
+    <button
+      class="ghost icon"
+      aria-label="Undo"
+      data-tip="Undo"
+      disabled={not gardener.can_undo}
+      on.click={gardener.step_back()}
+    >
+      <Icon name={icons.undo_2}/>
+    </button>
+    <button
+      class="ghost icon"
+      aria-label="Redo"
+      data-tip="Redo"
+      disabled={not gardener.can_redo}
+      on.click={gardener.step_forward()}
+    >
+      <Icon name={icons.redo_2}/>
+    </button>
+    <NurseryButton/>
+    <ShareButton/>
+    <HelpButton/>
+  </div>
 }

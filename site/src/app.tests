@@ -1,6 +1,8 @@
 import test_tabs { css, open_tab }
+import ./listener { Listener }
+import ./visitor { after_seasons, card_title, choose, figures, left_arm }
 
-with test_tabs
+with test_tabs, Speaker = Listener {}
 
 test "the garden starts with one shoot, and each season adds its vigor in new ones" {
   tab = open_tab("/")
@@ -9,4 +11,53 @@ test "the garden starts with one shoot, and each season adds its vigor in new on
   expect tab.texts(css(".figures li")) == ["Year 2", "4 shoots", "3 voices"]
   expect tab.count(css(".wood")) == 4 and tab.count(css(".wood.young")) == 3
   expect tab.count(css(".leaf")) == 16
+}
+
+test "the advice leads a newcomer from Play to the first season" {
+  tab = open_tab("/")
+  expect tab.has_text(css(".advice"), "Press Play")
+  tab.click("Play")
+  expect tab.has_text(css(".advice"), "Now let a season pass")
+  tab.click("Let a season pass")
+  expect tab.has_text(css(".advice"), "The season has 4 units")
+}
+
+test "each key does what the help says" {
+  tab = open_tab("/")
+  tab.press("p")
+  tab.press("s")
+  expect tab.is_visible("Stop") and figures(tab) == "Year 2, 4 shoots, 3 voices"
+  choose(tab, left_arm)
+  tab.press("1")
+  expect card_title(tab) == "Level shoot on D3, 1 left"
+  for _ in 0..2 { tab.press("x") }
+  expect figures(tab) == "Year 2, 3 shoots, 2 voices"
+  tab.press("ctrl+z")
+  expect figures(tab) == "Year 2, 4 shoots, 3 voices"
+  tab.press("ctrl+shift+z")
+  expect figures(tab) == "Year 2, 3 shoots, 2 voices"
+}
+
+test "a held key lets only one season pass, and a key in a dialog none" {
+  tab = open_tab("/")
+  tab.key_down("s")
+  tab.key_repeat("s")
+  tab.key_up("s")
+  tab.click("How it works")
+  tab.press("s")
+  tab.click("Back to the garden")
+  expect figures(tab) == "Year 2, 4 shoots, 3 voices"
+}
+
+test "the page fits a phone" {
+  tab = after_seasons(3)
+  tab.resize(360, 740)
+  choose(tab, left_arm)
+  expect not tab.overflows_horizontally(css("html"))
+  expect tab.bounding_box(css("#tree")).height > 200.0
+}
+
+test "nothing that a visitor does at random makes the page panic" {
+  set_time_limit(120s)
+  after_seasons(2).run_random_steps(60)
 }

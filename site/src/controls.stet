@@ -26,6 +26,10 @@ pub view Controls() {
     <p class="advice" role="status">
       if @is_full {
         "The wall has no room for {@units} more shoots. Prune a branch to make some."
+      } else if gardener.garden.year == 1 and not player.is_playing {
+        "One shoot, one short motif. Press Play, with your sound on, to send sap up the tree."
+      } else if gardener.garden.year == 1 {
+        "Now let a season pass. The dotted shoots will grow, and every fork adds a voice."
       } else {
         "The season has {@units} units of vigor. The dotted shoots show where they'll go."
       }

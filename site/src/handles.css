@@ -30,3 +30,11 @@ svg:focus:not(:focus-visible) { outline: none; }
 .shears path { fill: none; stroke: var(--cut); stroke-width: 2; stroke-linecap: round; }
 .shears:hover circle { fill: var(--cut); }
 .shears:hover path { stroke: #2a1a18; }
+
+/* On a phone the shoots need wider grips. The shears would be too small, and easy to hit by
+   mistake, so only the card's button prunes. */
+@media (max-width: 36rem) {
+  .grip { stroke-width: 78; }
+  .ring .target { r: 40px; }
+  .shears, .cut-mark { display: none; }
+}

@@ -39,3 +39,7 @@ svg { display: block; width: 100%; height: 100%; }
 .note.other { opacity: 0.18; }
 
 .playhead { position: absolute; inset: 0; border-left: 2px solid #fff; background: #0003; }
+
+@media (max-width: 52rem) {
+  figure { padding-inline: 0.75rem; }
+}

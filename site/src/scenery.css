@@ -6,3 +6,8 @@
 
 .grass .far { fill: #26392b; }
 .grass .near { fill: #18261e; }
+
+@media (max-width: 36rem) {
+  .wire rect { display: none; }
+  .wire text { font-size: 30px; translate: 0 -16px; }
+}

@@ -45,7 +45,9 @@ pub view ShareButton() {
       <h2>"Share your tree"</h2>
       <Link/>
       <footer>
-        <button aria-busy={download.running} on.click={download()}><Icon name={icons.download}/>"Download one loop as sound"</button>
+        <button aria-busy={download.running} on.click={download()}>
+          <Icon name={icons.download}/>"Download one loop as sound"
+        </button>
         <button on.click={@is_open = false}>"Done"</button>
       </footer>
     </dialog.Dialog>

@@ -1,5 +1,10 @@
 /* The card keeps its height when it's empty, so that nothing below it jumps. */
-.shoot-card { min-height: 12.25rem; }
+.shoot-card { min-height: 13rem; }
+
+.tips { display: grid; gap: 0.5rem; margin: 0; padding: 0; color: var(--muted-foreground); }
+.tips li { display: flex; gap: 0.6rem; margin: 0; font-size: 0.85rem; line-height: 1.35; }
+.tips :global(svg) { flex: none; margin-top: 0.15rem; color: var(--sap); }
+.tips b { color: var(--foreground); font-weight: 500; }
 
 .facts { display: flex; justify-content: space-between; gap: 0.5rem; margin: 0; }
 .facts div { display: block; }

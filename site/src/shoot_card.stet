@@ -17,9 +17,28 @@ pub view ShootCard() {
       <PruneButton shoot={shoot}/>
     } else {
       <h2>"Tend the tree"</h2>
-      <p class="muted">"Choose a shoot on the wall to tie or prune it."</p>
+      <Tips/>
     }
   </section>
+}
+
+view Tips() {
+  <ul class="tips">
+    <li>
+      <Icon name={icons.hand}/>
+      <span>
+        <b>"Drag a shoot"</b>" to tie it. Higher wires sing higher, and steep wood runs faster."
+      </span>
+    </li>
+    <li>
+      <Icon name={icons.scissors}/>
+      <span><b>"Choose a shoot"</b>" to prune it. Other buds wake in its place."</span>
+    </li>
+    <li>
+      <Icon name={icons.bell}/>
+      <span><b>"Tie one level"</b>" in the light, and in time it bears a pear that rings."</span>
+    </li>
+  </ul>
 }
 
 view Facts(shoot: Shoot) {
@@ -46,6 +65,7 @@ view Ties(shoot: Shoot) {
         class="icon"
         class.blocked={not gardener.garden.can_tie(shoot, heading)}
         aria-label="Tie {heading.label}"
+        data-tip="Tie {heading.label}"
         aria-pressed={heading == shoot.heading()}
         on.click={gardener.tie(heading)}
       >

@@ -9,3 +9,7 @@
 }
 
 .stage .tree { filter: drop-shadow(4px 7px 3px #0007); }
+
+@media (max-width: 52rem) {
+  .stage { aspect-ratio: 1120 / 760; max-height: 75dvh; width: 100%; }
+}

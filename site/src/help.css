@@ -1,0 +1,3 @@
+.help { width: 36rem; }
+strong { color: var(--sap); }
+p { color: var(--foreground); }

@@ -1,0 +1,52 @@
+// The dialog that explains the tree.
+import icons { Icon }
+import widgets/dialog
+import widgets/shortcuts
+import ./commands
+import ./fruit { light_to_ripen }
+
+pub view HelpButton() {
+  var is_open = false
+
+  <button
+    class="ghost icon"
+    aria-label="How it works"
+    data-tip="How it works"
+    on.click={@is_open = true}
+  >
+    <Icon name={icons.info}/>
+  </button>
+  if @is_open {
+    <dialog.Dialog class="help" aria-label="How the tree plays" on.close={@is_open = false}>
+      <h2 tabindex="-1" autofocus>"How the tree plays"</h2>
+      <Lessons/>
+      <h3>"Keys"</h3>
+      <p>"Tab to the tree, and the arrow keys choose a shoot."</p>
+      <shortcuts.Sheet commands={commands.commands}/>
+      <footer><button on.click={@is_open = false}>"Back to the garden"</button></footer>
+    </dialog.Dialog>
+  }
+}
+
+view Lessons() {
+  <p>
+    <strong>"Sap. "</strong>
+    "A pulse rises from the ground and divides at every fork. Each shoot plays the motif as the "
+    "pulse runs along it, a note to a leaf. Its wire gives the pitch, and steeper wood plays faster."
+  </p>
+  <p>
+    <strong>"Vigor. "</strong>
+    "A season has a few units, and each grows one shoot. They go to the buds that are high, steep "
+    "and in good light, so the top of the tree starves the bottom. Shaded shoots also play softly."
+  </p>
+  <p>
+    <strong>"Tending. "</strong>
+    "A tie or a season starts a new loop. A cut silences that branch at once, while the rest play "
+    "on, and its share of the vigor goes to other buds."
+  </p>
+  <p>
+    <strong>"Pears. "</strong>
+    "A level shoot that's two years old and has {light_to_ripen}% of the light bears a pear, which "
+    "rings like a bell."
+  </p>
+}
