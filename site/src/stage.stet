@@ -7,6 +7,7 @@ import ./pear_tree { Forecast, PearTree }
 import ./preview
 import ./sap { Sap }
 import ./scenery { Grass, Scenery }
+import ./welcome { Welcome }
 
 pub view Stage() {
   live limbs = limbs_of(preview.shown.tree)
@@ -23,6 +24,7 @@ pub view Stage() {
     <Layer aria-hidden="true"><Sap limbs={@still_limbs}/></Layer>
     <Layer aria-hidden="true"><Grass/></Layer>
     <Handles limbs={@limbs}/>
+    <Welcome/>
   </div>
 }
 
