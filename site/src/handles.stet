@@ -24,7 +24,7 @@ fn grab(shoot: Shoot, event: PointerEvent) {
 
 fn pull(event: PointerEvent) {
   some(held) = edit @drag else return
-  if held.pointer != event.id or held.shoot != gardener.chosen { return }
+  if held.pointer != event.id { return }
   distance = (event.client_x - held.start_x).hypot(event.client_y - held.start_y)
   if distance >= least_drag { held.has_moved = true }
   if held.has_moved {
@@ -38,9 +38,16 @@ fn let_go(event: PointerEvent) {
   abandon_drag()
 }
 
-pub fn abandon_drag() {
+fn abandon_drag() {
   @drag = none
   preview.cancel()
+}
+
+// A key or another finger may cut, tie or leave the shoot that's held.
+task abandon_when_shoot_changes {
+  restart on gardener.chosen
+
+  if @drag is some(held) and held.shoot != gardener.chosen { abandon_drag() }
 }
 
 // A button that's let go in another window is never reported.

@@ -80,3 +80,21 @@ test "a second finger can't steer a drag, and a touch that's canceled ties nothi
   tab.cancel_touch()
   expect tab.count(role(:option, left_arm)) == 1
 }
+
+test "a preview ends when its shoot is cut by a key, and doesn't come back with Undo" {
+  tab = after_seasons(1)
+  choose(tab, leader)
+  tab.hover("Prune 1 shoot")
+  expect tab.count(css(".doomed .wood")) == 1
+  for key in ["x", "ctrl+z", "up", "up"] { tab.press(key) }
+  expect card_title(tab) == leader and tab.count(css(".doomed")) == 0
+}
+
+test "a drag ends when its shoot is cut by a key, so another can be taken hold of" {
+  tab = pulling_left_arm(440.0, 550.0)
+  tab.press("x")
+  expect tab.count(css(".dragging")) == 0
+  tab.pointer_up()
+  choose(tab, leader)
+  expect card_title(tab) == leader and figures(tab) == "Year 2, 3 shoots, 2 voices"
+}

@@ -39,3 +39,10 @@ fn outcome_of(move: Move?) -> Garden? {
 
 pub fn consider(move: Move) { @aim = gardener.chosen.map(shoot => (shoot, move)) }
 pub fn cancel() { @aim = none }
+
+// A button that's removed under the pointer never hears it leave.
+task forget_stale_aim {
+  restart on gardener.chosen
+
+  if @move is none { cancel() }
+}
