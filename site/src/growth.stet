@@ -64,28 +64,21 @@ fn pull(tree: Tree, bud: Bud, year: Int) -> Int {
 // Every bud that has a free peg to grow to.
 fn buds(tree: Tree) -> List<Bud> {
   claim every bud in result { tree.shoots.has(bud.parent) and tree.has_room_at(bud.peg()) }
-  claim every parent in tree.shoots { offers_all(result, tree, parent, Heading.all) }
+  claim every parent in tree.shoots {
+    every heading in Heading.all {
+      not tree.has_room_at(parent.tip().toward(heading)) or result.has(Bud { parent, heading })
+    }
+  }
 
   var found = List<Bud>()
-  for i, parent in tree.shoots {
-    invariant every done in tree.shoots[..i] { offers_all(found, tree, done, Heading.all) }
-
-    for j, heading in Heading.all {
-      invariant every done in tree.shoots[..i] { offers_all(found, tree, done, Heading.all) }
-      invariant offers_all(found, tree, parent, Heading.all[..j])
-
+  for parent in tree.shoots {
+    for heading in Heading.all {
       bud = Bud { parent, heading }
       if tree.has_room_at(bud.peg()) { found.push(bud) }
     }
   }
 
   found
-}
-
-spec fn offers_all(found: [Bud], tree: Tree, parent: Shoot, headings: [Heading]) -> Bool {
-  every heading in headings {
-    not tree.has_room_at(parent.tip().toward(heading)) or found.has(Bud { parent, heading })
-  }
 }
 
 spec fn is_hemmed_in(tree: Tree) -> Bool {
