@@ -46,8 +46,9 @@ one on the tree, and that each ends at a peg of its own on the wall. A tie chang
 is refused exactly when the result wouldn't fit.
 
 The proofs are about calls that return, and don't rule out a panic. The drawings, the gestures,
-saving, links, pears and the synthesizer are only tested. Fading out a note in the real speaker has
-no test, since the page tests listen through a fake one.
+saving, links, pears and the synthesizer are only tested. Two things have no test: the real speaker's
+timing and fades, since the page tests listen through a fake one, and the dropping of late notes
+after the page has stalled.
 
 ## What the brief left open
 

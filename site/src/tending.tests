@@ -119,3 +119,23 @@ test "a shoot that's tied level flowers, and then bears a pear" {
   tab.click("Let a season pass")
   expect tab.count(css(".pear")) == 1 and figures(tab).ends_with(", 1 pear")
 }
+
+test "pointing at Prune shows the growth that the cut will really bring" {
+  tab = after_seasons(2)
+  choose(tab, left_arm)
+  before = forecast_pegs(tab)
+  tab.hover("Prune 3 shoots")
+  promised = forecast_pegs(tab)
+  tab.click("Prune 3 shoots")
+  expect promised != before and promised == forecast_pegs(tab)
+}
+
+test "Undo ends the loop, so a branch that's gone is heard no more" {
+  tab = after_seasons(1)
+  tab.click("Play")
+  wait(1100ms)
+  tab.click("Undo")
+  wait(400ms)
+  expect part(Speaker.heard, 1).is_empty()
+  expect part(Speaker.heard, 0).map(note => note.0) == [0, 250, 500, 750, 1100, 1350]
+}
