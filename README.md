@@ -38,8 +38,8 @@ has been measured by tests but not judged by ear.
 **Pruning silences only that branch and what grows from it.**
 - Proved: any shoot but the trunk can be cut, and the cut removes just that branch. The score
   afterward is the old one without that branch's notes, with every other at the same pitch and time.
-- Only tested: that a cut in the middle of a loop hushes that branch while the rest play on, and
-  that no other note gets quieter.
+- Only tested: which shoots count as a branch, that a cut in the middle of a loop hushes them while
+  the rest play on, and that no other note gets quieter.
 
 **The tree stays a tree.** It's proved that there's always a trunk, that every other shoot grows from
 one on the tree, and that each ends at a peg of its own on the wall. A tie changes one heading, and

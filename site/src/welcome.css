@@ -3,22 +3,28 @@
   inset: 8% 0 42%;
   display: grid;
   place-content: center;
-  justify-items: center;
-  gap: clamp(0.5rem, 2vw, 1.25rem);
   pointer-events: none;
 }
 
+.plaque {
+  display: grid;
+  justify-items: center;
+  gap: 0.5em;
+  padding: 0.6em 1em 0.7em;
+  border: 1px solid #8d7767;
+  border-radius: 10px;
+  background: #241d1c;
+  box-shadow: 4px 8px 12px #0007;
+  font-size: clamp(0.95rem, 2.3vw, 2.1rem);
+}
+
 p {
-  max-width: 20em;
+  max-width: 17em;
   margin: 0;
-  background: #2a1b17;
-  box-shadow: 0 0 1.2em 1em #2a1b17;
-  border-radius: 2em;
   color: #fbeed6;
-  font: italic clamp(1.05rem, 2.9vw, 2.6rem) / 1.25 var(--font-heading);
+  font: italic 1em / 1.25 var(--font-heading);
   text-align: center;
   text-wrap: balance;
 }
 
-button { position: relative; border: 1px solid #ffd77a77; background: #241a18; pointer-events: auto; }
-button:hover { background: #3a2a24; }
+button { color: var(--sap); font-size: 0.9rem; pointer-events: auto; }

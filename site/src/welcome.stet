@@ -8,10 +8,12 @@ import ./player
 pub view Welcome() {
   if gardener.garden.year == 1 {
     <div class="welcome">
-      <p>"Train a pear tree along the wires, and hear the sap play its branches."</p>
-      <button on.click={hear_a_grown_tree()}>
-        <Icon name={icons.ear}/>"Hear a grown tree first"
-      </button>
+      <div class="plaque">
+        <p>"Train a pear tree along the wires, and hear the sap play its branches."</p>
+        <button on.click={hear_a_grown_tree()}>
+          <Icon name={icons.ear}/>"Hear a grown tree first"
+        </button>
+      </div>
     </div>
   }
 }
