@@ -1,4 +1,6 @@
-import ./sketches { named, scramble, sketch, word }
+import ./garden { Garden }
+import ./label
+import ./sketches { named, scramble, sketch, word, words }
 
 // The shoots that the season would add, in the order that they grow.
 fn new_growth(tree: Tree, year: Int) -> Text {
@@ -71,5 +73,91 @@ test "a season is refused only when too few pegs can be reached" (choices: List<
     after = grown(tree, year)
     expect (after is none) == (reachable_room(tree) < vigor(year))
     tree = after else return
+  }
+}
+
+// A slow model of cuts and seasons. It keeps its own list of the year's cuts, each as the id of the
+// shoot that it was made from and the heading of the one that it took.
+data Model { tree: Tree = Tree(), year: Int = 1, cuts: List<(Int, Heading)> = [] }
+
+fn Model.parent(self, shoot: Shoot) -> Shoot? { @tree.shoot_at(shoot.fork()) }
+
+fn Model.cut(edit self, shoot: Shoot) {
+  @cuts.push(((@parent(shoot) else return).id, shoot.heading()))
+  @tree.prune(shoot)
+  @cuts = @cuts.filter(cut => @tree.shoot(cut.0) is not none)
+}
+
+fn Model.free_buds(self, parent: Shoot) -> List<Bud> {
+  Heading.all.map(heading => Bud { parent, heading }).filter(bud => @tree.has_room_at(bud.peg()))
+}
+
+fn Model.choices_below(self, id: Int) -> List<Bud> {
+  var next = copy @tree.shoot(id)
+  while next is some(shoot) {
+    choices = @free_buds(shoot).filter(bud => not @cuts.has((shoot.id, bud.heading)))
+    if not choices.is_empty() { return choices }
+    next = @parent(shoot)
+  }
+
+  []
+}
+
+fn Model.after_season(self) -> Model? {
+  var model = copy self, served = 0
+  for _ in 0..vigor(@year) {
+    var choices = List<Bud>()
+    while choices.is_empty() and served < @cuts.size {
+      choices = model.choices_below(@cuts[served].0)
+      served += 1
+    }
+
+    if choices.is_empty() {
+      choices = model.tree.shoots.flat_map(shoot => model.free_buds(shoot))
+    }
+
+    bud = copy try choices.max_by(it => pull(model.tree, it, @year + 1))
+    model.tree.sprout(bud.parent, bud.heading, @year + 1)
+  }
+
+  Model { tree: model.tree, year: @year + 1 }
+}
+
+// A shoot is picked by counting back from the newest, so that many cuts are small.
+type Tending = cut(u8) | tie(u8, Heading) | reload
+type Age = Int where 0 <= it <= 13
+type Chores = List<Tending> where it.size <= 12
+type Years = List<Chores> where it.size <= 4
+
+// Does the same to the garden and to the model.
+fn tend(edit garden: Garden, edit model: Model, tending: Tending) {
+  size = model.tree.shoots.size
+  match tending {
+    :cut(pick) => {
+      at = size - 1 - Int(pick) % size
+      garden = garden.after_cut(garden.tree.shoots[at]) catch _ { return }
+      model.cut(copy model.tree.shoots[at])
+    }
+    :tie(pick, heading) => {
+      at = size - 1 - Int(pick) % size
+      garden = garden.after_tie(garden.tree.shoots[at], heading) catch _ { return }
+      model.tree.tie(copy model.tree.shoots[at], heading)
+    }
+    :reload => garden = label.read(label.write(garden)) else panic("it couldn't be read")
+  }
+}
+
+test "however a tree is tended, a season grows what the model does" (age: Age, years: Years) {
+  set_time_limit(120s)
+  var garden = Garden {}, model = Model {}
+  for chores in List.filled(age, List<Tending>()) + years {
+    for tending in chores { tend(edit garden, edit model, tending) }
+    dotted = garden.forecast().map(word)
+    expected = model.after_season() else model
+    expect dotted == expected.tree.shoots[model.tree.shoots.size..].map(word)
+
+    garden = garden.after_season() else garden
+    model = expected
+    expect words(garden.tree) == words(model.tree)
   }
 }
