@@ -115,5 +115,6 @@ pub fn grown(tree: Tree, year: Int) -> Tree? {
     growing.sprout(bud.parent, bud.heading, year + 1) catch _ { panic("a bud has room to grow") }
   }
 
+  growing.forget_cuts()
   growing
 }

@@ -4,11 +4,14 @@
 // Its parts are the year, the variety, the tempo, the motif with x for a rest, and the shoots. The
 // trunk is just its heading's letter. Each other shoot is its parent's place in the list, its
 // letter, and the year in which it grew.
+//
+// If any cuts are waiting for the season, they're a sixth part, such as ".0r-1u". Each is the place
+// of the shoot that it was made from, and the letter of the one that it took.
 import ./garden { Garden, Tempo }
 import ./motif { Degree, Motif }
-import ./tree { Shoot, Tree }
+import ./tree { Cut, Shoot, Tree }
 import ./tuning { Variety }
-import ./wall { Heading }
+import ./wall { Heading, peg_count }
 
 // Nobody will let this many seasons pass, and a year near the largest Int couldn't be followed.
 const last_year = 1_000_000_000
@@ -16,7 +19,9 @@ const last_year = 1_000_000_000
 pub fn write(garden: Garden) -> Text {
   steps = garden.motif.steps.map(step => if step is some(degree) { "{degree}" } else { "x" })
   shoots = garden.tree.shoots.map(shoot => write_shoot(shoot, garden.tree))
+  cuts = garden.tree.cuts.map(cut => write_cut(cut, garden.tree))
   "{garden.year}.{garden.variety.name}.{garden.tempo.name}.{steps.join("")}.{shoots.join("-")}"
+    + (if cuts.is_empty() { "" } else { ".{cuts.join("-")}" })
 }
 
 fn write_shoot(shoot: Shoot, tree: Tree) -> Text {
@@ -24,13 +29,21 @@ fn write_shoot(shoot: Shoot, tree: Tree) -> Text {
   "{parent}{shoot.heading().letter}{shoot.born}"
 }
 
+fn write_cut(cut: Cut, tree: Tree) -> Text {
+  from = tree.shoots.find(cut.from) else panic("a cut's shoot is on the tree")
+  "{from}{cut.heading.letter}"
+}
+
 // The tree is grown again shoot by shoot, so no text can describe one that breaks its rules.
 pub fn read(text: Str) -> Garden? {
-  [year_text, variety, tempo, steps, shoots] = text.split('.').list() else return none
+  parts = text.split('.').list()
+  [year_text, variety, tempo, steps, shoots, ..] = parts else return none
   year = try year_text.parse_digits(10)
   if not 1 <= year <= last_year { return none }
+  if parts.size > 6 { return none }
+  tree = try read_tree(shoots, year)
   Garden {
-    tree: try read_tree(shoots, year),
+    tree: if parts.get(5) is some(cuts) { try with_cuts(tree, cuts) } else { tree },
     year,
     motif: try read_motif(steps),
     variety: try Variety.from_name(variety),
@@ -59,6 +72,21 @@ fn read_tree(text: Str, year: Int) -> Tree? {
     born = try word[at + 1..].parse_digits(10)
     if not 1 <= born <= year { return none }
     tree.sprout(parent, heading, born) catch _ { return none }
+  }
+
+  tree
+}
+
+fn with_cuts(take tree: Tree, text: Str) -> Tree? {
+  words = text.split('-').list()
+
+  // Each cut took at least one shoot, and all of those were on the wall when the year began.
+  if tree.shoots.size + words.size > peg_count { return none }
+  for word in words {
+    at = try word.bytes.find_where(byte => not byte.is_digit())
+    [letter] = word.bytes[at..] else return none
+    from = copy try tree.shoots.get(try word[..at].parse_digits(10))
+    tree.recall_cut(Cut { from, heading: try Heading.from_letter(letter) }) catch _ { return none }
   }
 
   tree

@@ -1,4 +1,4 @@
-import ./sketches { words }
+import ./sketches { cut_words, words }
 
 type Act = season | tie(u8, Heading) | cut(u8)
 
@@ -25,12 +25,29 @@ test "a garden reads back as it was written" (
   expect Garden { ..again, tree: garden.tree } == garden
   expect again.tree.shoots.map(it => (it.route, it.born))
     == garden.tree.shoots.map(it => (it.route, it.born))
+  expect cut_words(again.tree) == cut_words(garden.tree)
 }
 
 test "a label names each part of the garden" {
   garden = read("3.bosc.allegro.0x12.r-0u2-0L2-1l3") else panic("it couldn't be read")
   expect (garden.year, garden.variety, garden.tempo) == (3, :bosc, :allegro)
   expect garden.motif.steps == [0, none, 1, 2] and words(garden.tree) == "r ru rL rul"
+}
+
+test "a label has a part for cuts only while some are waiting" {
+  (older, newer) = ("3.bosc.allegro.0x12.r-0u2-0L2", "3.bosc.allegro.0x12.r-0u2-0L2.1l-0R")
+  expect [older, newer].map(text => read(text).map(garden => cut_words(garden.tree)))
+    == [some(""), some("ru/l r/R")]
+  expect [older, newer].all(text => read(text).map(write) == text)
+}
+
+test "a cut that couldn't have been made is refused" {
+  cuts = each("", "0", "u", "2u", "0u2", "0x", "0é", "0u-", "0u.0l", "0u" + "-0u".repeat(64))
+  expect read("2.comice.andante.0312.u-0u2.{cuts}") is none
+}
+
+test "a label can have a cut for each peg but the trunk's" {
+  expect read("2.comice.andante.0312.u.0u{"-0u".repeat(64)}")?.tree.cuts.size == 65
 }
 
 test "a tree that couldn't have grown is refused" {
@@ -59,7 +76,7 @@ test "so is a bad year, variety or motif" {
 }
 
 test "no damage to a label causes a panic" (position: u8, inserted: Text) {
-  whole = "3.bosc.allegro.0x12.r-0u2-0L2-1l3"
+  whole = "3.bosc.allegro.0x12.r-0u2-0L2-1l3" + each("", ".1r-0R")
   at = Int(position) % whole.size
   damaged = read(whole[..at] + inserted + whole[at + 1..])
   expect damaged is none or read(write(damaged else Garden {})) == damaged

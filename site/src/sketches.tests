@@ -35,3 +35,8 @@ pub fn scramble(choices: [(u8, Heading)]) -> Tree {
 
   tree
 }
+
+// The year's cuts, each as its shoot's word and the letter of the one that it took.
+pub fn cut_words(tree: Tree) -> Text {
+  tree.cuts.map(cut => "{word(cut.from)}/{cut.heading.letter}").join(" ")
+}

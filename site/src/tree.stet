@@ -17,15 +17,20 @@ pub fn Shoot.is_in_branch(self, base: Shoot) -> Bool {
   base.route.size <= @route.size and @route[..base.route.size] == base.route
 }
 
+// Where a branch was cut off: the shoot that it grew from, and the heading that it had.
+pub data Cut { from: Shoot, heading: Heading }
+
 pub type Refusal = off_the_wall | peg_taken | keeps_trunk | no_such_shoot
 
-pub type Tree { pub readonly shoots: List<Shoot> }
+// The cuts are those made since the last season, earliest first.
+pub type Tree { pub readonly shoots: List<Shoot>, pub readonly cuts: List<Cut> = [] }
   // There's always a trunk, and every other shoot grows from one that's still on the tree.
   claim any shoot in @shoots { shoot.is_trunk() }
   claim every shoot in @shoots {
     shoot.is_trunk() or any parent in @shoots { shoot.is_child_of(parent) }
   }
   claim fit_on_wall(@shoots)
+  claim every cut in @cuts { @shoots.has(cut.from) }
 
 // Each shoot ends at a peg of its own.
 spec fn fit_on_wall(shoots: [Shoot]) -> Bool {
@@ -36,7 +41,7 @@ spec fn fit_on_wall(shoots: [Shoot]) -> Bool {
 }
 
 pub fn Tree.new() -> Tree {
-  claim result.shoots.size == 1
+  claim result.shoots.size == 1 and result.cuts.is_empty()
 
   Tree { shoots: [Shoot { id: 0, route: [:up], born: 1 }] }
 }
@@ -58,6 +63,8 @@ pub fn Tree.sprout(edit self, parent: Shoot, heading: Heading, year: Int) {
     @shoots.size == old @shoots.size + 1 and @shoots[..@shoots.size - 1] == old @shoots
   }
 
+  claim @cuts == old @cuts
+
   peg = parent.tip().toward(heading)
   if not @shoots.has(parent) { fail Refusal.no_such_shoot }
   if not peg.is_on_wall() { fail Refusal.off_the_wall }
@@ -66,7 +73,7 @@ pub fn Tree.sprout(edit self, parent: Shoot, heading: Heading, year: Int) {
   @shoots.push(Shoot { id, route: parent.route + [heading], born: year })
 }
 
-// Cuts a branch off at its fork.
+// Cuts a branch off at its fork. Any earlier cuts on that branch go with it.
 pub fn Tree.prune(edit self, base: Shoot) {
   claim fails == base.is_trunk()
   claim if fails { identical(self, old self) }
@@ -76,9 +83,22 @@ pub fn Tree.prune(edit self, base: Shoot) {
 
   if base.is_trunk() { fail Refusal.keeps_trunk }
   @shoots = @shoots.filter(shoot => not shoot.is_in_branch(base))
+  @cuts = @cuts.filter(cut => not cut.from.is_in_branch(base))
+  if @shoots.first_where(shoot => base.is_child_of(shoot)) is some(from) {
+    @cuts.push(Cut { from, heading: base.heading() })
+  }
 }
 
-// Bends a shoot to another heading. What grows from it moves along, and keeps its own headings.
+// Brings back a cut that was saved with the tree.
+pub fn Tree.recall_cut(edit self, cut: Cut) {
+  if not @shoots.has(cut.from) { fail Refusal.no_such_shoot }
+  @cuts.push(cut)
+}
+
+pub fn Tree.forget_cuts(edit self) { @cuts.clear() }
+
+// Bends a shoot to another heading. What grows from it moves along, and keeps its own headings. So
+// do the cuts that were made from any of that wood.
 pub fn Tree.tie(edit self, base: Shoot, heading: Heading) {
   claim succeeds == fit_on_wall((old @shoots).map(shoot => shoot.after_tie(base, heading)))
   claim if fails { identical(self, old self) }
@@ -90,6 +110,7 @@ pub fn Tree.tie(edit self, base: Shoot, heading: Heading) {
   if not moved.all(shoot => shoot.tip().is_on_wall()) { fail Refusal.off_the_wall }
   if share_a_peg(moved) { fail Refusal.peg_taken }
   @shoots = moved
+  @cuts = @cuts.map(cut => Cut { ..cut, from: cut.from.after_tie(base, heading) })
 }
 
 fn Shoot.after_tie(self, base: Shoot, heading: Heading) -> Shoot {

@@ -1,4 +1,4 @@
-import ./sketches { named, scramble, sketch, words }
+import ./sketches { cut_words, named, scramble, sketch, words }
 
 test "a new tree is one upright shoot, tied to the first wire" {
   expect words(Tree()) == "u"
@@ -52,4 +52,23 @@ test "tying a shoot back undoes a tie" (choices: List<(u8, Heading)>, pick: u8, 
   tree.tie(before.shoots[position], heading) catch _ { return }
   tree.tie(copy tree.shoots[position], before.shoots[position].heading())
   expect tree == before
+}
+
+test "cuts are kept in order, until the shoot that they were made from is cut away" {
+  var tree = sketch("uu ul ull uuu uuur")
+  for name in ["uuur", "ull"] { tree.prune(named(tree, name)) }
+  expect cut_words(tree) == "uuu/r ul/l"
+  tree.prune(named(tree, "uu"))
+  expect cut_words(tree) == "ul/l u/u"
+}
+
+test "a cut moves with its own shoot, and not with one that's tied into its place" {
+  var tree = sketch("uu ul ull")
+  for name in ["uu", "ull"] { tree.prune(named(tree, name)) }
+  tree.tie(named(tree, "ul"), :up)
+  expect cut_words(tree) == "u/u uu/l"
+  tree.tie(named(tree, "uu"), :right)
+  expect cut_words(tree) == "u/u uR/l"
+  tree.tie(named(tree, "u"), :up_left)
+  expect cut_words(tree) == "l/u lR/l"
 }

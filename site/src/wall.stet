@@ -5,6 +5,8 @@ pub const wire_count = 6
 // How many pegs each wire has on either side of its middle one.
 pub const reach = 5
 
+pub const peg_count = wire_count * (2 * reach + 1)
+
 // Columns count from the middle of the wall, and wires from the ground, which is wire 0.
 pub data Peg { column: Int, wire: Int }
 
