@@ -50,6 +50,20 @@ saving, links, pears and the synthesizer are only tested. Two things have no tes
 timing and fades, since the page tests listen through a fake one, and the dropping of late notes
 after the page has stalled.
 
+## What a cut wakes
+
+- In the first season after a cut, one unit of vigor goes to a bud on the shoot that the cut was made
+  from. If that has no bud with a free peg, it goes to the nearest shoot on the way down to the ground
+  that has. If none has, the cut wakes nothing, and uses no unit.
+- A bud that would put back a shoot cut this year doesn't count. That's a bud at the same fork with
+  the same heading, so one from another fork may take the empty peg. Among the shoot's other buds,
+  light and position choose.
+- The year's cuts are served first, earliest first, while the vigor lasts. None waits for another
+  year. The units that are left are shared by light and position, and may put a cut shoot back.
+- A cut moves with its shoot in a tie, and is forgotten if that shoot is itself cut away.
+- The dotted shoots and a cut's preview show the woken buds. Undo takes back a cut's waking, and a
+  reload or a link keeps it. A save or a link that lists no cuts opens with none waiting.
+
 ## What the brief left open
 
 - A shoot runs from one peg to the next. Its wire is the one at its tip. The six wires take turns at

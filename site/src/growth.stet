@@ -1,5 +1,5 @@
 // How a season's vigor is shared among the buds. One unit of vigor grows one shoot.
-import ./tree { Shoot, Tree }
+import ./tree { Cut, Shoot, Tree }
 import ./wall { Heading, Peg }
 
 const full_light = 100
@@ -101,20 +101,46 @@ fn strongest_bud(tree: Tree, year: Int) -> Bud? {
   buds(tree).max_by(bud => pull(tree, bud, year))
 }
 
-// The tree after the season that ends `year`. Each unit in turn goes to the strongest bud. If the
-// wall runs out of room first there's no such tree, since no vigor may be left over.
+// A cut can wake a bud on its own shoot, or on one between that and the ground, but not a bud that
+// would put back a shoot that was cut this year.
+fn can_wake(tree: Tree, cut: Cut, bud: Bud) -> Bool {
+  cut.from.is_in_branch(bud.parent)
+    and not tree.cuts.has(Cut { from: bud.parent, heading: bud.heading })
+}
+
+// The strongest such bud on the nearest shoot that has one.
+fn woken_bud(tree: Tree, cut: Cut, year: Int) -> Bud? {
+  buds(tree)
+    .filter(bud => can_wake(tree, cut, bud))
+    .max_by(bud => (bud.parent.route.size, pull(tree, bud, year)))
+}
+
+// The tree after the season that ends `year`. The year's cuts each wake a bud, earliest first, and
+// then each unit that's left goes in turn to the strongest bud. If the wall runs out of room first
+// there's no such tree, since no vigor may be left over.
 pub fn grown(tree: Tree, year: Int) -> Tree? {
   claim if result is some(after) {
     after.shoots.size == tree.shoots.size + vigor(year)
       and after.shoots[..tree.shoots.size] == tree.shoots
   }
 
-  var growing = copy tree
-  for _ in 0..vigor(year) {
+  var growing = copy tree, units = vigor(year)
+  for cut in tree.cuts {
+    if units == 0 { break }
+    bud = woken_bud(growing, cut, year + 1) else continue
+    grow(edit growing, bud, year + 1)
+    units -= 1
+  }
+
+  for _ in 0..units {
     bud = try strongest_bud(growing, year + 1)
-    growing.sprout(bud.parent, bud.heading, year + 1) catch _ { panic("a bud has room to grow") }
+    grow(edit growing, bud, year + 1)
   }
 
   growing.forget_cuts()
   growing
+}
+
+fn grow(edit tree: Tree, bud: Bud, year: Int) {
+  tree.sprout(bud.parent, bud.heading, year) catch _ { panic("a bud has room to grow") }
 }

@@ -41,6 +41,25 @@ test "cutting the leader wakes the buds below it" {
   expect new_growth(tree, 3).contains("uLL") and new_growth(tree, 3).contains("uRR")
 }
 
+test "cuts are served earliest first, and one that the vigor doesn't reach never wakes a bud" {
+  var tree = sketch("uL uLL uLLL uR uRR uRRR uLLLL uRRRR uu uuu uLu uRu")
+  for name in ["uLLLL", "uRRRR", "uuu", "uLu"] { tree.prune(named(tree, name)) }
+  expect new_growth(tree, 1) == "uLLLl uRRRr uul"
+  expect grown(tree, 1)?.cuts == []
+}
+
+test "a cut that wakes nothing leaves its unit to a later cut" {
+  var tree = sketch("uL uR ul ur uu uLL uLLL uRR uRRR urr urrr")
+  for name in ["uu", "uLLL", "uRRR", "urrr"] { tree.prune(named(tree, name)) }
+  expect new_growth(tree, 1) == "uLLl uRRr urru"
+}
+
+test "a woken bud may take the peg of a cut shoot, if it comes from another fork" {
+  var tree = sketch("uL uR ul ur uu uRR uRr")
+  for name in ["uu", "uRR"] { tree.prune(named(tree, name)) }
+  expect new_growth(tree, 1).starts_with("uRl ")
+}
+
 test "an untended tree spends 3, 4 and then 5 units a year, until the wall is too full" {
   var tree = Tree(), sizes = List<Int>()
   for year in 1..=20 {
@@ -155,6 +174,7 @@ test "however a tree is tended, a season grows what the model does" (age: Age, y
     dotted = garden.forecast().map(word)
     expected = model.after_season() else model
     expect dotted == expected.tree.shoots[model.tree.shoots.size..].map(word)
+    expect dotted.is_empty() == (reachable_room(garden.tree) < vigor(garden.year))
 
     garden = garden.after_season() else garden
     model = expected

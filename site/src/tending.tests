@@ -1,8 +1,10 @@
 // Choosing, tying and pruning shoots on the page.
-import test_tabs { BrowserTab, css, open_tab, wait }
+import test_tabs { css, open_tab, wait }
 import ./listener { Listener, part }
 import ./speaker { Speaker }
-import ./visitor { after_seasons, card_title, choose, figures, leader, left_arm, trunk }
+import ./visitor {
+  after_seasons, card_title, choose, figures, forecast_pegs, leader, left_arm, trunk,
+}
 
 with test_tabs, Speaker = Listener {}
 
@@ -73,14 +75,6 @@ test "the arrow keys move through the tree" {
   expect visited == [trunk, leader, leader, left_arm, trunk, trunk, left_arm]
 }
 
-// The pegs that the forecast's buds are drawn at, in the picture's units.
-fn forecast_pegs(tab: BrowserTab) -> List<Text> {
-  List.filled_by(tab.count(css(".forecast")), i => {
-    transform = tab.attribute(css(".forecast:nth-child({i + 1}) .bud"), "transform") else ""
-    transform.cut('(').1?.cut(')').0 else ""
-  })
-}
-
 test "the forecast shows a shoot for each unit of vigor, and those are the ones that grow" {
   tab = open_tab("/")
   expect tab.count(css(".vigor i")) == 3
@@ -98,7 +92,9 @@ test "cutting the dominant branch sends its vigor to the voices that are left" {
   expect tab.texts(css(".facts dd"))[3] == "3 of 5"
   tab.click("Prune 3 shoots")
   choose(tab, "Slanting shoot on A3, 1 right")
-  expect tab.texts(css(".facts dd"))[3] == "3 of 5"
+
+  // The first unit wakes a level shoot on the trunk, and the other four are shared.
+  expect tab.texts(css(".facts dd"))[3] == "2 of 5" and forecast_pegs(tab)[0] == "470.0 540.0"
 }
 
 test "a full wall lets no season pass until something is pruned" {

@@ -14,3 +14,11 @@ pub fn after_seasons(count: Int) -> BrowserTab {
 pub fn choose(tab: BrowserTab, name: Str) { tab.click(role(:option, name)) }
 pub fn figures(tab: BrowserTab) -> Text { tab.texts(css(".figures li")).join(", ") }
 pub fn card_title(tab: BrowserTab) -> Text { tab.texts(css(".shoot-card h2")).join("") }
+
+// The pegs that the forecast's buds are drawn at, in the picture's units.
+pub fn forecast_pegs(tab: BrowserTab) -> List<Text> {
+  List.filled_by(tab.count(css(".forecast")), i => {
+    transform = tab.attribute(css(".forecast:nth-child({i + 1}) .bud"), "transform") else ""
+    transform.cut('(').1?.cut(')').0 else ""
+  })
+}

@@ -1,8 +1,8 @@
 // The buds that a cut wakes, as the page shows them.
-import test_tabs { BrowserTab, css }
+import test_tabs { BrowserTab, css, open_tab, role }
 import ./listener { Listener }
 import ./speaker { Speaker }
-import ./visitor { after_seasons, choose, leader }
+import ./visitor { after_seasons, choose, figures, forecast_pegs, leader, left_arm, trunk }
 
 with test_tabs, Speaker = Listener {}
 
@@ -14,6 +14,12 @@ const after_leader: List<Text> = [
   "Slanting shoot on A5, 5 left",
   "Slanting shoot on A5, 5 right",
 ]
+
+const pegs_after_leader: List<Text> = [
+  "650.0 540.0", "470.0 90.0", "380.0 90.0", "110.0 90.0", "1010.0 90.0",
+]
+
+const right_arm = "Slanting shoot on A3, 1 right"
 
 fn prune(tab: BrowserTab, name: Str) {
   choose(tab, name)
@@ -46,4 +52,86 @@ test "cutting the leader's top wakes a bud beside it, and doesn't just grow it b
   prune(tab, "Upright shoot on A4, middle")
   grew = season(tab)
   expect grew[0] == "Slanting shoot on A4, 1 right" and are_on("D5", 4, grew[1..])
+}
+
+test "pointing at the shears shows the woken bud, and so does the forecast after the cut" {
+  tab = after_seasons(4)
+  choose(tab, leader)
+  tab.hover(css(".shears"))
+  expect forecast_pegs(tab) == pegs_after_leader
+  tab.click(css(".shears"))
+  expect forecast_pegs(tab) == pegs_after_leader
+}
+
+test "a cut whose shoot has no bud that counts wakes one on the way down" {
+  tab = after_seasons(4)
+  prune(tab, "Upright shoot on D5, 1 left")
+  grew = season(tab)
+  expect grew[0] == "Level shoot on A3, 2 left" and are_on("A5", 4, grew[1..])
+  prune(tab, left_arm)
+  expect tab.count(role(:option, grew[0])) == 0
+}
+
+test "two cuts are served in the order that they were made" {
+  tab = after_seasons(4)
+  for name in ["Upright shoot on D5, middle", right_arm] { prune(tab, name) }
+  grew = season(tab)
+  expect grew[..2] == ["Slanting shoot on D5, 1 right", "Level shoot on D3, 1 right"]
+  expect are_on("A5", 3, grew[2..])
+}
+
+test "a cut is forgotten when its shoot is cut away" {
+  tab = after_seasons(4)
+  for name in ["Upright shoot on A4, middle", leader] { prune(tab, name) }
+  expect season(tab) == after_leader
+}
+
+test "a cut that finds no bud wakes nothing, and the units that are left may put a shoot back" {
+  tab = after_seasons(1)
+  for name in [leader, left_arm, right_arm] { prune(tab, name) }
+  expect season(tab)
+    == ["Level shoot on D3, 1 left", "Level shoot on D3, 1 right", leader, left_arm]
+}
+
+test "a cut moves with its shoot in a tie" {
+  tab = after_seasons(1)
+  prune(tab, leader)
+  choose(tab, trunk)
+  tab.click("Tie slanting to the right")
+  grew = season(tab)
+  expect grew[0] == "Level shoot on D3, 2 right" and are_on("D4", 3, grew[1..])
+}
+
+type Detour = reload | link | undo_and_redo | undone_season
+
+test "a cut still wakes its bud after a reload, a link or Undo and Redo" {
+  var tab = after_seasons(4)
+  prune(tab, leader)
+  match each(Detour.reload, Detour.link, Detour.undo_and_redo, Detour.undone_season) {
+    :reload => tab.reload()
+    :link => {
+      tab.click("Share")
+      tab = open_tab("/?{tab.value("Link").cut('?').1 else ""}", browser: "friend")
+    }
+    :undo_and_redo => for button in ["Undo", "Redo"] { tab.click(button) }
+    :undone_season => for button in ["Let a season pass", "Undo"] { tab.click(button) }
+  }
+
+  expect forecast_pegs(tab) == pegs_after_leader
+  expect season(tab) == after_leader
+}
+
+test "Undo takes back a cut's waking" {
+  tab = after_seasons(4)
+  uncut = forecast_pegs(tab)
+  prune(tab, leader)
+  tab.click("Undo")
+  expect forecast_pegs(tab) == uncut and are_on("A5", 5, season(tab))
+}
+
+test "an older link opens with no cuts waiting" {
+  tab = open_tab(
+    "/?tree=5.comice.andante.0312.u-0l2-0r2-1l3-2r3-1u3-5u4-3l4-4r4-3u4-6u5-9u5-7l5-8r5"
+  )
+  expect figures(tab).starts_with("Year 5, 14 shoots") and are_on("A5", 5, season(tab))
 }
