@@ -41,8 +41,18 @@ view Lessons() {
   </p>
   <p>
     <strong>"Tending. "</strong>
-    "A tie or a season starts a new loop. A cut silences that branch at once, while the rest play "
-    "on, and its share of the vigor goes to other buds."
+    "A tie or a season starts a new loop. A cut silences that branch at once, while the rest play on."
+  </p>
+  <p>
+    <strong>"Waking. "</strong>
+    "Next season, each cut sends one unit of vigor to a bud on the shoot that it was made from, or "
+    "else on the nearest shoot on the way down that has a bud with a free peg. A bud that would put "
+    "back a shoot cut this year doesn't count. If no bud counts, the cut wakes nothing."
+  </p>
+  <p>
+    "Cuts are served first, earliest first, while the vigor lasts, and none waits for another year. "
+    "The units that are left are shared as usual, and may put a cut shoot back. A cut moves with its "
+    "shoot in a tie, and is forgotten if that shoot is cut away."
   </p>
   <p>
     <strong>"Pears. "</strong>

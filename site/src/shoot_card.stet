@@ -32,7 +32,7 @@ view Tips() {
     </li>
     <li>
       <Icon name={icons.scissors}/>
-      <span><b>"Choose a shoot"</b>" to prune it. Other buds wake in its place."</span>
+      <span><b>"Choose a shoot"</b>" to prune it. A bud below it can wake next season."</span>
     </li>
     <li>
       <Icon name={icons.bell}/>
