@@ -25,8 +25,17 @@ has been measured by tests but not judged by ear.
 - Proved: a season that passes adds exactly one shoot for each unit, and leaves the old wood as it
   was. The bud that's picked for a unit draws at least as hard as any other that has room, and one is
   found whenever any has room. A cut never takes light from a peg.
-- Only tested: how light and position set a bud's draw, that a season gives every unit to the picked
-  bud, that it's refused only when the wall lacks room, and that cutting a leader wakes lower buds.
+- Only tested: how light and position set a bud's draw, that a season gives every unit that the cuts
+  leave to the picked bud, and that it's refused only when the wall lacks room.
+
+**Each cut wakes a bud below it next season, whenever one has room and the vigor lasts.**
+- Proved: a cut is remembered after the year's earlier ones, moves with its shoot in a tie, and goes
+  when that shoot is cut away. A season that passes serves those cuts first and in order, each with a
+  shoot of its own, from the nearest wood on the way down that has a bud that counts. A cut goes
+  without only if no bud counts or the vigor is spent, and none is left waiting afterward.
+- Only tested, against hand-worked cases and a slow model: which shoots are on the way down, that
+  the strongest of that shoot's buds is the one that grows, and that the dotted shoots are the ones
+  that grow, also after Undo, a reload or a link.
 
 **A branch never sounds before the pulse reaches its fork.**
 - Proved: no note of the score, and no pear's bell, starts before the pulse reaches its shoot's fork.
@@ -83,7 +92,7 @@ It's all in site/src.
 
 | | |
 |-|-|
-| The rules, with no vars or views | wall, tree, growth, fruit, motif, tuning, score, garden, label, forms |
+| The rules, with no vars or views | wall, tree, growth, waking, fruit, motif, tuning, score, garden, label, forms |
 | The sound | performance, synth, studio, speaker, player, recording, wave_file |
 | The state | gardener, preview, commands |
 | The picture | stage, geometry, limbs, scenery, pear_tree, sap, handles, navigation, wording |

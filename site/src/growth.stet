@@ -1,5 +1,6 @@
 // How a season's vigor is shared among the buds. One unit of vigor grows one shoot.
 import ./tree { Cut, Shoot, Tree }
+import ./waking { counts, last_was_woken, none_counts_above, serves_cuts }
 import ./wall { Heading, Peg }
 
 const full_light = 100
@@ -108,11 +109,31 @@ fn can_wake(tree: Tree, cut: Cut, bud: Bud) -> Bool {
     and not tree.cuts.has(Cut { from: bud.parent, heading: bud.heading })
 }
 
-// The strongest such bud on the nearest shoot that has one.
+// The strongest bud that the cut can wake, on the nearest shoot that has one.
 fn woken_bud(tree: Tree, cut: Cut, year: Int) -> Bud? {
-  buds(tree)
-    .filter(bud => can_wake(tree, cut, bud))
-    .max_by(bud => (bud.parent.route.size, pull(tree, bud, year)))
+  claim (result is none) == none_counts_above(0, cut, tree.cuts, tree.shoots)
+  claim if result is some(best) {
+    tree.shoots.has(best.parent)
+      and counts(best.parent, best.heading, cut, tree.cuts, tree.shoots)
+      and none_counts_above(best.parent.route.size, cut, tree.cuts, tree.shoots)
+  }
+
+  claim if result is some(best) {
+    every heading: Heading {
+      not counts(best.parent, heading, cut, tree.cuts, tree.shoots)
+        or pull(tree, Bud { parent: best.parent, heading }, year) <= pull(tree, best, year)
+    }
+  }
+
+  choices = buds(tree).filter(bud => can_wake(tree, cut, bud))
+  prove every parent in tree.shoots {
+    every heading: Heading {
+      not counts(parent, heading, cut, tree.cuts, tree.shoots)
+        or choices.has(Bud { parent, heading })
+    }
+  }
+
+  choices.max_by(bud => (bud.parent.route.size, pull(tree, bud, year)))
 }
 
 // The tree after the season that ends `year`. The year's cuts each wake a bud, earliest first, and
@@ -124,15 +145,34 @@ pub fn grown(tree: Tree, year: Int) -> Tree? {
       and after.shoots[..tree.shoots.size] == tree.shoots
   }
 
+  // The cuts are served before anything else grows, and none waits for another year.
+  claim if result is some(after) {
+    after.cuts.is_empty() and any size in tree.shoots.size..=after.shoots.size {
+      serves_cuts(tree, vigor(year), tree.cuts.size, after.shoots[..size])
+    }
+  }
+
   var growing = copy tree, units = vigor(year)
-  for cut in tree.cuts {
-    if units == 0 { break }
+  for turn, cut in tree.cuts {
+    invariant 0 <= units and growing.shoots.size + units == tree.shoots.size + vigor(year)
+    invariant units <= vigor(year) and growing.shoots[..tree.shoots.size] == tree.shoots
+    invariant growing.cuts == tree.cuts and serves_cuts(tree, vigor(year), turn, growing.shoots)
+
+    if units == 0 { continue }
     bud = woken_bud(growing, cut, year + 1) else continue
+    spec earlier = growing.shoots
     grow(edit growing, bud, year + 1)
+    prove growing.shoots[..growing.shoots.size - 1] == earlier
+    prove growing.shoots[earlier.size].is_child_of(bud.parent)
+    prove growing.shoots[earlier.size].heading() == bud.heading
+    prove last_was_woken(cut, tree.cuts, growing.shoots)
     units -= 1
   }
 
-  for _ in 0..units {
+  spec served = growing.shoots
+  for spent in 0..units {
+    invariant growing.shoots.size == served.size + spent and growing.shoots[..served.size] == served
+
     bud = try strongest_bud(growing, year + 1)
     grow(edit growing, bud, year + 1)
   }
@@ -142,5 +182,10 @@ pub fn grown(tree: Tree, year: Int) -> Tree? {
 }
 
 fn grow(edit tree: Tree, bud: Bud, year: Int) {
+  spec size = old tree.shoots.size
+  claim tree.shoots.size == size + 1 and tree.shoots[..size] == old tree.shoots
+  claim tree.shoots[size].is_child_of(bud.parent) and tree.shoots[size].heading() == bud.heading
+  claim tree.cuts == old tree.cuts
+
   tree.sprout(bud.parent, bud.heading, year) catch _ { panic("a bud has room to grow") }
 }

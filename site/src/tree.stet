@@ -63,6 +63,7 @@ pub fn Tree.sprout(edit self, parent: Shoot, heading: Heading, year: Int) {
     @shoots.size == old @shoots.size + 1 and @shoots[..@shoots.size - 1] == old @shoots
   }
 
+  claim if succeeds { @shoots[@shoots.size - 1].route == parent.route + [heading] }
   claim @cuts == old @cuts
 
   peg = parent.tip().toward(heading)
@@ -79,6 +80,15 @@ pub fn Tree.prune(edit self, base: Shoot) {
   claim if fails { identical(self, old self) }
   claim if succeeds {
     @shoots == (old @shoots).filter(shoot => not shoot.is_in_branch(base))
+  }
+
+  claim if succeeds and (old @shoots).has(base) {
+    any from in @shoots {
+      base.is_child_of(from)
+        and @cuts
+          == (old @cuts).filter(cut => not cut.from.is_in_branch(base))
+            + [Cut { from, heading: base.heading() }]
+    }
   }
 
   if base.is_trunk() { fail Refusal.keeps_trunk }
@@ -104,6 +114,10 @@ pub fn Tree.tie(edit self, base: Shoot, heading: Heading) {
   claim if fails { identical(self, old self) }
   claim if succeeds {
     @shoots == (old @shoots).map(shoot => shoot.after_tie(base, heading))
+  }
+
+  claim if succeeds {
+    @cuts == (old @cuts).map(cut => Cut { ..cut, from: cut.from.after_tie(base, heading) })
   }
 
   moved = @shoots.map(shoot => shoot.after_tie(base, heading))

@@ -1,0 +1,90 @@
+// The rule for what a cut wakes, as growth's claims state it. None of this is run. `cuts` are all
+// of the year's, and `shoots` are those on the wall at that point in the season.
+import ./garden { Garden }
+import ./growth
+import ./tree { Cut, Shoot, Tree }
+import ./wall { Heading }
+
+// A bud counts if it's between the cut and the ground, puts back no cut shoot, and has a free peg.
+pub spec fn counts(
+  parent: Shoot,
+  heading: Heading,
+  cut: Cut,
+  cuts: [Cut],
+  shoots: [Shoot],
+) -> Bool {
+  peg = parent.tip().toward(heading)
+  cut.from.is_in_branch(parent)
+    and not cuts.has(Cut { from: parent, heading })
+    and peg.is_on_wall()
+    and not shoots.any(shoot => shoot.tip() == peg)
+}
+
+// No bud that counts is on a shoot that's more than `depth` shoots from the ground.
+pub spec fn none_counts_above(depth: Int, cut: Cut, cuts: [Cut], shoots: [Shoot]) -> Bool {
+  every parent in shoots {
+    every heading: Heading {
+      parent.route.size <= depth or not counts(parent, heading, cut, cuts, shoots)
+    }
+  }
+}
+
+// The last of `shoots` grew from a bud that counts for the cut, and no nearer shoot had one.
+pub spec fn last_was_woken(cut: Cut, cuts: [Cut], shoots: [Shoot]) -> Bool {
+  last = shoots.last() else return false
+  earlier = shoots[..shoots.size - 1]
+  any parent in earlier {
+    last.is_child_of(parent)
+      and counts(parent, last.heading(), cut, cuts, earlier)
+      and none_counts_above(parent.route.size, cut, cuts, earlier)
+  }
+}
+
+// `shoots` are the tree's own, and then one for each of its first `turns` cuts. A cut goes
+// without only if the vigor is spent, or if no bud counts for it.
+pub spec fn serves_cuts(tree: Tree, vigor: Int, turns: Int, shoots: [Shoot]) -> Bool {
+  if not 0 < turns <= tree.cuts.size { return shoots == tree.shoots }
+  cut = tree.cuts[turns - 1]
+  goes_without =
+    shoots.size == tree.shoots.size + vigor or none_counts_above(0, cut, tree.cuts, shoots)
+  (goes_without and serves_cuts(tree, vigor, turns - 1, shoots))
+    or (last_was_woken(cut, tree.cuts, shoots)
+      and serves_cuts(tree, vigor, turns - 1, shoots[..shoots.size - 1]))
+}
+
+// The promise as a gardener would put it. Make one cut, and if the wood below it had a free peg,
+// then the season's first shoot grows from that wood, and isn't the one that was cut.
+pub proof fn a_cut_is_never_ignored(garden: Garden, base: Shoot, below: Shoot, heading: Heading) {
+  require garden.tree.cuts.is_empty() and garden.tree.shoots.has(base) and not base.is_trunk()
+  require garden.tree.shoots.has(below) and base.is_in_branch(below) and base.route != below.route
+  require garden.tree.has_room_at(below.tip().toward(heading))
+
+  spec pruned = garden.after_cut(base) catch _ { garden }
+  claim if pruned.after_season() is some(next) {
+    first = next.tree.shoots[pruned.tree.shoots.size]
+    first.route != base.route and any parent in pruned.tree.shoots {
+      base.is_in_branch(parent) and first.is_child_of(parent)
+    }
+  }
+
+  next = pruned.after_season() else return
+  prove pruned.tree.cuts.size == 1
+  cut = pruned.tree.cuts[0]
+  (cuts, shoots) = (pruned.tree.cuts, pruned.tree.shoots)
+  prove base.is_child_of(cut.from) and cut.heading == base.heading()
+  prove shoots.has(below) and cut.from.is_in_branch(below)
+  prove not cuts.has(Cut { from: below, heading })
+  prove counts(below, heading, cut, cuts, shoots)
+  prove not none_counts_above(0, cut, cuts, shoots)
+  prove every size in shoots.size..=next.tree.shoots.size {
+    not serves_cuts(pruned.tree, growth.vigor(pruned.year), 1, next.tree.shoots[..size])
+      or size == shoots.size + 1 and last_was_woken(cut, cuts, next.tree.shoots[..size])
+  } by {
+    unfold serves_cuts(pruned.tree, growth.vigor(pruned.year), 1, next.tree.shoots[..size]) 2
+  }
+
+  prove last_was_woken(cut, cuts, next.tree.shoots[..shoots.size + 1])
+  prove every other in shoots { not base.is_child_of(other) or other.tip() == cut.from.tip() }
+  prove every other in shoots { other.tip() != cut.from.tip() or other == cut.from }
+  prove every other in shoots { not base.is_child_of(other) or other == cut.from }
+}
