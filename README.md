@@ -23,8 +23,8 @@ has been measured by tests but not judged by ear.
 
 **New growth uses exactly the season's whole units of vigor, shared by light and position.**
 - Proved: a season that passes adds exactly one shoot for each unit, and leaves the old wood as it
-  was. The bud that's picked for a unit draws at least as hard as any other that has room, and one is
-  found whenever any has room. A cut never takes light from a peg.
+  was. Apart from those that cuts wake, the bud that's picked for a unit draws at least as hard as
+  any other that has room, and one is found whenever any has room. A cut never takes light from a peg.
 - Only tested: how light and position set a bud's draw, that a season gives every unit that the cuts
   leave to the picked bud, and that it's refused only when the wall lacks room.
 
