@@ -31,6 +31,16 @@ pub type Tree { pub readonly shoots: List<Shoot>, pub readonly cuts: List<Cut> =
   }
   claim fit_on_wall(@shoots)
   claim every cut in @cuts { @shoots.has(cut.from) }
+  // The trunk comes first, and no other shoot starts from the ground.
+  claim every i, shoot in @shoots { shoot.is_trunk() == (i == 0) }
+  // The speaker knows a shoot only by its id, and gives a negative one to a note that has no shoot.
+  claim have_own_ids(@shoots)
+
+spec fn have_own_ids(shoots: [Shoot]) -> Bool {
+  every later in 0..shoots.size {
+    shoots[later].id >= 0 and every earlier in 0..later { shoots[earlier].id != shoots[later].id }
+  }
+}
 
 // Each shoot ends at a peg of its own.
 spec fn fit_on_wall(shoots: [Shoot]) -> Bool {
@@ -46,7 +56,13 @@ pub fn Tree.new() -> Tree {
   Tree { shoots: [Shoot { id: 0, route: [:up], born: 1 }] }
 }
 
-pub fn Tree.shoot(self, id: Int) -> Shoot? { @shoots.first_where(shoot => shoot.id == id) }
+pub fn Tree.shoot(self, id: Int) -> Shoot? {
+  claim every shoot in @shoots { (result == shoot) == (shoot.id == id) }
+  claim if result is some(found) { @shoots.has(found) }
+
+  @shoots.first_where(shoot => shoot.id == id)
+}
+
 pub fn Tree.shoot_at(self, peg: Peg) -> Shoot? { @shoots.first_where(shoot => shoot.tip() == peg) }
 pub fn Tree.branch(self, base: Shoot) -> List<Shoot> { @shoots.filter(it => it.is_in_branch(base)) }
 pub fn Tree.child_count(self, parent: Shoot) -> Int { @shoots.count(it => it.is_child_of(parent)) }
