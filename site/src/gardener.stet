@@ -69,7 +69,7 @@ pub fn tie(heading: Heading) {
 pub fn prune() {
   shoot = copy @chosen else return
   pruned = @garden.after_cut(shoot) catch refusal { return explain(refusal) }
-  Speaker.hush(@garden.tree.branch(shoot).map(it => it.id))
+  Speaker.hush(@garden.tree.branch_ids(shoot))
   @history.record(replace(edit @garden, pruned))
   @chosen_id = none
   save()

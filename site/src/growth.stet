@@ -25,8 +25,18 @@ fn shades(shoot: Shoot, peg: Peg) -> Bool {
   tip.wire > peg.wire and (tip.column - peg.column).abs() <= 1
 }
 
+// The rule for light, for claims. Its sums can't overflow.
+pub spec fn light_under(shoots: [Shoot], peg: Peg) -> Int {
+  above = shoots.count(
+    shoot => shoot.tip().wire > peg.wire and -1 <= shoot.tip().column - peg.column <= 1
+  )
+  max(100 - 15 * above, 10)
+}
+
 // The light at a peg, in percent.
 pub fn light_at(tree: Tree, peg: Peg) -> Int {
+  claim result == light_under(tree.shoots, peg)
+
   shade = tree.shoots.count(shoot => shades(shoot, peg)) * shade_of_one_shoot
   max(full_light - shade, deepest_shade)
 }

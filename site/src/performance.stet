@@ -1,5 +1,5 @@
 // How each note of the score is played.
-import ./fruit { has_pear }
+import ./fruit { bears_pear, has_pear }
 import ./garden { Garden }
 import ./growth { light_at }
 import ./score { Note, reaches_fork, score }
@@ -25,16 +25,55 @@ pub fn cues(garden: Garden) -> List<Cue> {
     }
   }
 
+  // Every note of the score is played, every pear rings, and there's no other sound.
+  claim every note in score(garden.tree, garden.motif) {
+    (any cue in result { plays(cue, note, garden) })
+      and (not has_bell(note, garden) or any cue in result { rings(cue, note, garden) })
+  }
+
+  claim every cue in result {
+    any note in score(garden.tree, garden.motif) { comes_from(cue, note, garden) }
+  }
+
   notes = score(garden.tree, garden.motif)
-  notes.flat_map(note => tones_of(note, garden, notes).map(tone => Cue { tick: note.start, tone }))
+  notes.flat_map(note => cues_of(note, garden, notes))
+}
+
+// The cue is this note, on its shoot's own instrument.
+pub spec fn plays(cue: Cue, note: Note, garden: Garden) -> Bool {
+  cue.tick == note.start
+    and cue.tone.shoot == note.shoot.id
+    and cue.tone.timbre == timbre_of(note.shoot.heading().slope)
+    and identical(cue.tone.hertz, garden.variety.hertz(note.degree))
+}
+
+// The cue is the bell that goes with this note.
+pub spec fn rings(cue: Cue, note: Note, garden: Garden) -> Bool {
+  cue.tick == note.start
+    and cue.tone.shoot == note.shoot.id
+    and cue.tone.timbre == :bell
+    and identical(cue.tone.hertz, garden.variety.hertz(note.degree) * 2.0)
+}
+
+pub spec fn comes_from(cue: Cue, note: Note, garden: Garden) -> Bool {
+  plays(cue, note, garden) or has_bell(note, garden) and rings(cue, note, garden)
+}
+
+pub spec fn has_bell(note: Note, garden: Garden) -> Bool {
+  bears_pear(garden, note.shoot)
+    and every i, step in garden.motif.steps { i >= note.step or step is none }
 }
 
 // A pear rings with the first note of its shoot, an octave higher.
-fn tones_of(note: Note, garden: Garden, notes: [Note]) -> List<Tone> {
-  tone = tone_of(note, garden, notes)
+fn cues_of(note: Note, garden: Garden, notes: [Note]) -> List<Cue> {
+  claim result.size == if has_bell(note, garden) { 2 } else { 1 }
+  claim plays(result[0], note, garden) and (result.size == 1 or rings(result[1], note, garden))
+  claim every cue in result { comes_from(cue, note, garden) }
+
+  cue = Cue { tick: note.start, tone: tone_of(note, garden, notes) }
   is_first = garden.motif.steps[..note.step].all(step => step is none)
-  if not (is_first and has_pear(garden, note.shoot)) { return [tone] }
-  [tone, Tone { ..tone, timbre: :bell, hertz: tone.hertz * 2.0 }]
+  if not (is_first and has_pear(garden, note.shoot)) { return [cue] }
+  [cue, Cue { ..cue, tone: Tone { ..cue.tone, timbre: :bell, hertz: cue.tone.hertz * 2.0 } }]
 }
 
 // A shoot in the shade is quieter, and so is one that plays in a crowd. So a cut can only make the

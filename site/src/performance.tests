@@ -35,3 +35,30 @@ test "a pear rings once, with its shoot's first note" {
   bells = cues(garden).filter(cue => cue.tone.timbre == :bell)
   expect bells.map(cue => (cue.tick, cue.tone.hertz)) == [(10, 440.0)]
 }
+
+// Each cue as its tick, its shoot, its timbre and its pan.
+fn placings(played: [Cue]) -> List<(Int, Int, Timbre, F64)> {
+  played.map(cue => (cue.tick, cue.tone.shoot, cue.tone.timbre, cue.tone.pan))
+}
+
+test "after a cut, each other note and bell is played once, on the same side and no quieter" (
+  choices: List<(u8, Heading)>,
+  pick: u8,
+  motif: Motif,
+) {
+  garden = Garden { tree: scramble(choices), year: 3, motif }
+  base = garden.tree.shoots[Int(pick) % garden.tree.shoots.size]
+  pruned = garden.after_cut(base) catch _ { return }
+  before = cues(garden).filter(cue => pruned.tree.shoot(cue.tone.shoot) is not none)
+  rang = before.filter(cue => cue.tone.timbre == :bell).map(cue => cue.tone.shoot)
+  after = cues(pruned).filter(cue => cue.tone.timbre != :bell or rang.has(cue.tone.shoot))
+  expect placings(after) == placings(before)
+  for i, cue in after { expect cue.tone.loudness >= before[i].tone.loudness > 0.0 }
+}
+
+test "a cut that lets the light in ripens a pear below it, which then rings" {
+  shaded = Garden { tree: sketch("uL uu uuu uuuu uuuuu uul"), year: 3 }
+  pruned = shaded.after_cut(named(shaded.tree, "uul"))
+  bells = [shaded, pruned].map(garden => cues(garden).filter(cue => cue.tone.timbre == :bell))
+  expect bells[0].is_empty() and bells[1].map(cue => (cue.tick, cue.tone.shoot)) == [(8, 1)]
+}

@@ -67,6 +67,14 @@ pub fn Tree.shoot_at(self, peg: Peg) -> Shoot? { @shoots.first_where(shoot => sh
 pub fn Tree.branch(self, base: Shoot) -> List<Shoot> { @shoots.filter(it => it.is_in_branch(base)) }
 pub fn Tree.child_count(self, parent: Shoot) -> Int { @shoots.count(it => it.is_child_of(parent)) }
 
+// The ids that a cut at `base` has to hush.
+pub fn Tree.branch_ids(self, base: Shoot) -> List<Int> {
+  claim every shoot in @shoots { result.has(shoot.id) == shoot.is_in_branch(base) }
+  claim every id in result { @shoot(id) is not none }
+
+  @branch(base).map(shoot => shoot.id)
+}
+
 pub fn Tree.has_room_at(self, peg: Peg) -> Bool {
   peg.is_on_wall() and not @shoots.any(shoot => shoot.tip() == peg)
 }
