@@ -1,6 +1,7 @@
 // How a season's vigor is shared among the buds. One unit of vigor grows one shoot.
+import ./competing { bearing, draw, draws_hardest, last_was_strongest, shares_the_rest }
 import ./tree { Cut, Shoot, Tree }
-import ./waking { counts, last_was_woken, none_counts_above, serves_cuts }
+import ./waking { counts, last_was_woken, none_counts_above, outdraws_its_siblings, serves_cuts }
 import ./wall { Heading, Peg }
 
 const full_light = 100
@@ -49,6 +50,8 @@ pub proof fn pruning_never_darkens(before: Tree, after: Tree, base: Shoot, peg: 
 
 // Sap favors high buds and steep ones, and those that carry straight on from their shoot.
 fn position(bud: Bud) -> Int {
+  claim result == (bud.parent.tip().wire + 4) * bearing(bud.parent.heading(), bud.heading)
+
   height = bud.parent.tip().wire + 4
   steepness = match bud.heading.slope {
     :upright => 5
@@ -68,6 +71,8 @@ fn position(bud: Bud) -> Int {
 // How hard a bud draws on the next unit of vigor. Shoots that are already at its fork weaken it,
 // and a bud on this year's wood is much weaker still, so that no one line takes everything.
 fn pull(tree: Tree, bud: Bud, year: Int) -> Int {
+  claim result == draw(bud.parent, bud.heading, year, tree.shoots)
+
   drag = 2 + tree.child_count(bud.parent) + (if bud.parent.born == year { 20 } else { 0 })
   light_at(tree, bud.peg()) * position(bud) / drag
 }
@@ -101,12 +106,9 @@ spec fn is_hemmed_in(tree: Tree) -> Bool {
 fn strongest_bud(tree: Tree, year: Int) -> Bud? {
   claim (result is none) == is_hemmed_in(tree)
   claim if result is some(best) {
-    tree.shoots.has(best.parent) and tree.has_room_at(best.peg()) and every parent in tree.shoots {
-      every heading: Heading {
-        not tree.has_room_at(parent.tip().toward(heading))
-          or pull(tree, Bud { parent, heading }, year) <= pull(tree, best, year)
-      }
-    }
+    tree.shoots.has(best.parent)
+      and tree.has_room_at(best.peg())
+      and draws_hardest(best.parent, best.heading, year, tree.shoots)
   }
 
   buds(tree).max_by(bud => pull(tree, bud, year))
@@ -129,10 +131,7 @@ fn woken_bud(tree: Tree, cut: Cut, year: Int) -> Bud? {
   }
 
   claim if result is some(best) {
-    every heading: Heading {
-      not counts(best.parent, heading, cut, tree.cuts, tree.shoots)
-        or pull(tree, Bud { parent: best.parent, heading }, year) <= pull(tree, best, year)
-    }
+    outdraws_its_siblings(best.parent, best.heading, year, cut, tree.cuts, tree.shoots)
   }
 
   choices = buds(tree).filter(bud => can_wake(tree, cut, bud))
@@ -153,12 +152,15 @@ pub fn grown(tree: Tree, year: Int) -> Tree? {
   claim if result is some(after) {
     after.shoots.size == tree.shoots.size + vigor(year)
       and after.shoots[..tree.shoots.size] == tree.shoots
+      and every i in tree.shoots.size..after.shoots.size { after.shoots[i].born == year + 1 }
   }
 
-  // The cuts are served before anything else grows, and none waits for another year.
+  // The cuts are served before anything else grows, and none waits for another year. Each unit
+  // that they leave goes to the strongest bud.
   claim if result is some(after) {
     after.cuts.is_empty() and any size in tree.shoots.size..=after.shoots.size {
       serves_cuts(tree, vigor(year), tree.cuts.size, after.shoots[..size])
+        and shares_the_rest(size, after.shoots)
     }
   }
 
@@ -167,6 +169,9 @@ pub fn grown(tree: Tree, year: Int) -> Tree? {
     invariant 0 <= units and growing.shoots.size + units == tree.shoots.size + vigor(year)
     invariant units <= vigor(year) and growing.shoots[..tree.shoots.size] == tree.shoots
     invariant growing.cuts == tree.cuts and serves_cuts(tree, vigor(year), turn, growing.shoots)
+    invariant every i in tree.shoots.size..growing.shoots.size {
+      growing.shoots[i].born == year + 1
+    }
 
     if units == 0 { continue }
     bud = woken_bud(growing, cut, year + 1) else continue
@@ -176,15 +181,27 @@ pub fn grown(tree: Tree, year: Int) -> Tree? {
     prove growing.shoots[earlier.size].is_child_of(bud.parent)
     prove growing.shoots[earlier.size].heading() == bud.heading
     prove last_was_woken(cut, tree.cuts, growing.shoots)
+    prove serves_cuts(tree, vigor(year), turn + 1, growing.shoots) by {
+      unfold serves_cuts(tree, vigor(year), turn + 1, growing.shoots) 1
+    }
+
     units -= 1
   }
 
   spec served = growing.shoots
   for spent in 0..units {
     invariant growing.shoots.size == served.size + spent and growing.shoots[..served.size] == served
+    invariant every i in tree.shoots.size..growing.shoots.size {
+      growing.shoots[i].born == year + 1
+    }
+
+    invariant shares_the_rest(served.size, growing.shoots)
 
     bud = try strongest_bud(growing, year + 1)
+    spec earlier = growing.shoots
     grow(edit growing, bud, year + 1)
+    prove growing.shoots[..growing.shoots.size - 1] == earlier
+    prove last_was_strongest(growing.shoots)
   }
 
   growing.forget_cuts()
@@ -192,10 +209,11 @@ pub fn grown(tree: Tree, year: Int) -> Tree? {
 }
 
 fn grow(edit tree: Tree, bud: Bud, year: Int) {
+  proved require tree.shoots.has(bud.parent) and tree.has_room_at(bud.peg())
   spec size = old tree.shoots.size
   claim tree.shoots.size == size + 1 and tree.shoots[..size] == old tree.shoots
   claim tree.shoots[size].is_child_of(bud.parent) and tree.shoots[size].heading() == bud.heading
-  claim tree.cuts == old tree.cuts
+  claim tree.shoots[size].born == year and tree.cuts == old tree.cuts
 
   tree.sprout(bud.parent, bud.heading, year) catch _ { panic("a bud has room to grow") }
 }

@@ -88,6 +88,7 @@ pub fn Tree.sprout(edit self, parent: Shoot, heading: Heading, year: Int) {
   }
 
   claim if succeeds { @shoots[@shoots.size - 1].route == parent.route + [heading] }
+  claim if succeeds { @shoots[@shoots.size - 1].born == year }
   claim @cuts == old @cuts
 
   peg = parent.tip().toward(heading)

@@ -1,5 +1,6 @@
 // The rule for what a cut wakes, as growth's claims state it. None of this is run. `cuts` are all
 // of the year's, and `shoots` are those on the wall at that point in the season.
+import ./competing { draw }
 import ./garden { Garden }
 import ./growth
 import ./tree { Cut, Shoot, Tree }
@@ -29,14 +30,35 @@ pub spec fn none_counts_above(depth: Int, cut: Cut, cuts: [Cut], shoots: [Shoot]
   }
 }
 
-// The last of `shoots` grew from a bud that counts for the cut, and no nearer shoot had one.
+// No other bud of `parent` that counts draws harder than this one.
+pub spec fn outdraws_its_siblings(
+  parent: Shoot,
+  heading: Heading,
+  year: Int,
+  cut: Cut,
+  cuts: [Cut],
+  shoots: [Shoot],
+) -> Bool {
+  opaque
+
+  every way: Heading {
+    not counts(parent, way, cut, cuts, shoots)
+      or draw(parent, way, year, shoots) <= draw(parent, heading, year, shoots)
+  }
+}
+
+// The last of `shoots` grew from the strongest of its shoot's buds that count for the cut, and no
+// nearer shoot had one.
 pub spec fn last_was_woken(cut: Cut, cuts: [Cut], shoots: [Shoot]) -> Bool {
+  opaque
+
   last = shoots.last() else return false
   earlier = shoots[..shoots.size - 1]
   any parent in earlier {
     last.is_child_of(parent)
       and counts(parent, last.heading(), cut, cuts, earlier)
       and none_counts_above(parent.route.size, cut, cuts, earlier)
+      and outdraws_its_siblings(parent, last.heading(), last.born, cut, cuts, earlier)
   }
 }
 
