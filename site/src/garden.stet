@@ -1,6 +1,7 @@
 // All that a gardener has made: the tree, its age and its music.
 import ./growth
 import ./motif { Motif, first_motif }
+import ./room { has_room_for }
 import ./tree { Shoot, Tree }
 import ./tuning { Variety }
 import ./wall { Heading }
@@ -25,6 +26,13 @@ pub fn Garden.after_season(self) -> Garden? {
     next.year == @year + 1
       and next.tree.shoots.size == @tree.shoots.size + growth.vigor(@year)
       and next.tree.shoots[..@tree.shoots.size] == @tree.shoots
+  }
+
+  // The page's season is the one that growth's claims are about, and it leaves the music alone.
+  claim (result is none) == not has_room_for(growth.vigor(@year), @tree)
+  claim if result is some(next) {
+    next.tree == growth.grown(@tree, @year)
+      and identical(next, Garden { ..self, tree: next.tree, year: next.year })
   }
 
   Garden { ..self, tree: try growth.grown(@tree, @year), year: @year + 1 }
@@ -57,6 +65,12 @@ pub fn Garden.seconds(self, ticks: Int) -> F64 { F64(ticks) * @tempo.tick_ms / 1
 
 // The shoots that the coming season would add, in the order that they grow.
 pub fn Garden.forecast(self) -> List<Shoot> {
+  claim if @after_season() is some(next) {
+    next.tree.shoots == @tree.shoots + result
+  } else {
+    result.is_empty()
+  }
+
   next = @after_season() else return []
   next.tree.shoots[@tree.shoots.size..]
 }

@@ -1,5 +1,6 @@
 // How a season's vigor is shared among the buds. One unit of vigor grows one shoot.
 import ./competing { bearing, draw, draws_hardest, last_was_strongest, shares_the_rest }
+import ./room { extends, has_room_for, is_hemmed_in, no_growth_goes_further }
 import ./tree { Cut, Shoot, Tree }
 import ./waking { counts, last_was_woken, none_counts_above, outdraws_its_siblings, serves_cuts }
 import ./wall { Heading, Peg }
@@ -97,12 +98,6 @@ fn buds(tree: Tree) -> List<Bud> {
   found
 }
 
-spec fn is_hemmed_in(tree: Tree) -> Bool {
-  every shoot in tree.shoots {
-    every heading: Heading { not tree.has_room_at(shoot.tip().toward(heading)) }
-  }
-}
-
 fn strongest_bud(tree: Tree, year: Int) -> Bud? {
   claim (result is none) == is_hemmed_in(tree)
   claim if result is some(best) {
@@ -149,6 +144,7 @@ fn woken_bud(tree: Tree, cut: Cut, year: Int) -> Bud? {
 // then each unit that's left goes in turn to the strongest bud. If the wall runs out of room first
 // there's no such tree, since no vigor may be left over.
 pub fn grown(tree: Tree, year: Int) -> Tree? {
+  claim (result is none) == not has_room_for(vigor(year), tree)
   claim if result is some(after) {
     after.shoots.size == tree.shoots.size + vigor(year)
       and after.shoots[..tree.shoots.size] == tree.shoots
@@ -197,7 +193,11 @@ pub fn grown(tree: Tree, year: Int) -> Tree? {
 
     invariant shares_the_rest(served.size, growing.shoots)
 
-    bud = try strongest_bud(growing, year + 1)
+    bud = strongest_bud(growing, year + 1) else {
+      proof no_growth_goes_further(tree, growing)
+      return none
+    }
+
     spec earlier = growing.shoots
     grow(edit growing, bud, year + 1)
     prove growing.shoots[..growing.shoots.size - 1] == earlier
@@ -205,6 +205,7 @@ pub fn grown(tree: Tree, year: Int) -> Tree? {
   }
 
   growing.forget_cuts()
+  prove extends(growing, tree)
   growing
 }
 
