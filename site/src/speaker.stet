@@ -11,14 +11,14 @@ pub port Speaker {
   // `at` is on the clock of `now_ms`.
   play(tone: Tone, at: F64)
 
-  // These fade out notes that are ringing, and those that are about to start.
+  // These fade out notes that are ringing. Those that are about to start never do.
   hush(shoots: [Int])
   hush_all()
 }
 
 pub fn now_ms() -> F64 { F64(Clock.monotonic_micros()) / 1000.0 }
 
-data Ringing { shoot: Int, fader: GainNode, until: F64 }
+data Ringing { shoot: Int, fader: GainNode, start: F64, until: F64 }
 
 var audio: (AudioContext, Studio)? = none
 var ringing: List<Ringing> = []
@@ -67,13 +67,21 @@ fn start_note(tone: Tone, at: F64) {
   start = max(at / 1000.0 + @lead, context.current_time)
   fader = studio.play(tone, start)
   @ringing.retain(note => note.until > context.current_time)
-  @ringing.push(Ringing { shoot: tone.shoot, fader, until: start + tone.timbre.seconds })
+  @ringing.push(Ringing { shoot: tone.shoot, fader, start, until: start + tone.timbre.seconds })
 }
 
 fn fade_out(is_chosen: fn(Ringing) -> Bool) {
   for note in @ringing {
-    if is_chosen(note) {
-      note.fader.gain.set_target_at_time(0, note.fader.context.current_time, 0.02)
-    }
+    if is_chosen(note) { silence(note) }
+  }
+}
+
+// A note that has begun has to fade, or it would click.
+fn silence(note: Ringing) {
+  now = note.fader.context.current_time
+  if note.start < now {
+    note.fader.gain.set_target_at_time(0, now, 0.02)
+  } else {
+    note.fader.gain.set_value_at_time(0, now)
   }
 }

@@ -74,8 +74,9 @@ for (const speed of [0.97, 1.03]) {
   });
 }
 
-// By 1450, the left arm's next note has been handed to the speaker.
-for (const time of [1300, 1450, 1570]) {
+// By 1450, the left arm's next note has been handed to the speaker. At 1568 the engine renders the
+// buffer that it starts in, so a later cut can only fade it.
+for (const time of [1300, 1450, 1567]) {
   test(`a cut at ${time} fades its branch out, and leaves the other notes as they were`, async open => {
     const uncut = await open();
     await uncut.click("Play");
