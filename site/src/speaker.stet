@@ -2,6 +2,7 @@
 import browser
 import ./performance { Tone }
 import ./studio { Studio }
+import ./timing { is_too_late, matched_lead, start_time }
 
 pub port Speaker {
   // A browser allows sound only after a click or a key press, so call this in a handler. It's false
@@ -18,7 +19,8 @@ pub port Speaker {
 
 pub fn now_ms() -> F64 { F64(Clock.monotonic_micros()) / 1000.0 }
 
-data Ringing { shoot: Int, fader: GainNode, start: F64, until: F64 }
+// `due` is on the page's clock, and `start` and `until` are on the audio's. All are in seconds.
+data Ringing { shoot: Int, fader: GainNode, due: F64, start: F64, until: F64 }
 
 var audio: (AudioContext, Studio)? = none
 var ringing: List<Ringing> = []
@@ -56,24 +58,34 @@ action resume(context: AudioContext) {
 
 fn start_note(tone: Tone, at: F64) {
   some((context, studio)) = edit @audio else return
+  now = context.current_time
+  @lead = matched_lead(@lead, now - now_ms() / 1000.0)
 
-  // An interrupted clock stands still, and its notes would pile up. One at 0 is only starting.
-  if context.state != :running and context.current_time > 0.0 { return }
+  // If the audio's clock has stood still, the notes that are waiting on it have missed their pulse.
+  fade_out(note => note.start >= now and is_too_late(note.start, note.due, @lead))
 
-  // The audio's clock moves in jumps, which would make the rhythm limp. So the two clocks are only
-  // matched up again when they have really drifted.
-  measured = context.current_time - now_ms() / 1000.0
-  if (measured - @lead).abs() > 0.05 { @lead = measured }
-  start = max(at / 1000.0 + @lead, context.current_time)
+  // An interrupted clock may not move for a long time. One at 0 is only starting.
+  if context.state != :running and now > 0.0 { return }
+
+  due = at / 1000.0
+  start = start_time(due, @lead, now) else return
   fader = studio.play(tone, start)
-  @ringing.retain(note => note.until > context.current_time)
-  @ringing.push(Ringing { shoot: tone.shoot, fader, start, until: start + tone.timbre.seconds })
+  @ringing.retain(note => note.until > now)
+  @ringing.push(Ringing {
+    shoot: tone.shoot,
+    fader,
+    due,
+    start,
+    until: start + tone.timbre.seconds,
+  })
 }
 
 fn fade_out(is_chosen: fn(Ringing) -> Bool) {
   for note in @ringing {
     if is_chosen(note) { silence(note) }
   }
+
+  @ringing.retain(note => not is_chosen(note))
 }
 
 // A note that has begun has to fade, or it would click.

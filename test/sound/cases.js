@@ -169,6 +169,17 @@ test("after a stall that outlasts the loop, the next pulse starts from the groun
   expectHeard(rig, { trunk, left: [8240], right: [8240], twig: [] });
 });
 
+// The first note is handed over at 40, so it waits for 160 on the audio's clock.
+test("audio that takes a moment to start loses no note", async open => {
+  const rig = await open();
+  rig.isAudioRunning = false;
+  await rig.click("Play");
+  await rig.wait(120);
+  rig.isAudioRunning = true;
+  await rig.wait(oneLoop - 120);
+  expectHeard(rig, { ...score, trunk: [280, 450, 700, 950] });
+});
+
 test("audio that's slow to start doesn't play the notes that it missed all at once", async open => {
   const rig = await open();
   rig.isAudioRunning = false;
