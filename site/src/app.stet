@@ -16,10 +16,15 @@ import ./sharing { ShareButton }
 import ./shoot_card { ShootCard }
 import ./speaker { BrowserSpeaker, Speaker }
 import ./stage { Stage }
+import ./player
 
 const config = site.Config { base: "./" }
 
 with Speaker = BrowserSpeaker {}
+
+// Only a cut hushes single shoots, and only the player starts a note.
+claim never uses Speaker.hush except [gardener.prune]
+claim never uses Speaker.play except [player.play_loop, player.try_note]
 
 view Page() {
   <div class="page dark" on.keydown={commands.press(event)}>

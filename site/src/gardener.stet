@@ -67,6 +67,13 @@ pub fn tie(heading: Heading) {
 
 // A cut lets the loop go on, so that the other voices are heard to carry on without that one.
 pub fn prune() {
+  claim Speaker.hush_all never called
+  claim (Speaker.hush called) == (old @chosen is some(base) and not base.is_trunk())
+  claim before Speaker.hush(ids) {
+    @chosen is some(base)
+      and every other in @garden.tree.shoots { ids.has(other.id) == other.is_in_branch(base) }
+  }
+
   shoot = copy @chosen else return
   pruned = @garden.after_cut(shoot) catch refusal { return explain(refusal) }
   Speaker.hush(@garden.tree.branch_ids(shoot))

@@ -33,6 +33,8 @@ pub fn toggle() {
 
 // Sounds one note of the scale by itself, unless the tree is playing. It belongs to no shoot.
 pub fn try_note(degree: Int) {
+  claim before Speaker.play(tone, _) { tone.shoot < 0 }
+
   if @is_playing or not Speaker.wake() { return }
   hertz = gardener.garden.variety.hertz(degree_of_wire(3) + degree)
   Speaker.play(Tone { shoot: -1, timbre: :harp, hertz, loudness: 0.7, pan: 0.0 }, now_ms())

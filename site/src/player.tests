@@ -1,5 +1,12 @@
 import test_tabs { css, open_tab, wait }
+import ./garden { Garden, Tempo }
+import ./label
 import ./listener { Listener, part }
+import ./motif { Motif }
+import ./sketches { scramble }
+import ./visitor { choose }
+import ./wall { Heading }
+import ./wording { name_of }
 
 with test_tabs, Speaker = Listener {}
 
@@ -58,4 +65,56 @@ test "a browser with no sound says so, and still shows the sap" {
   tab.click("Play")
   wait(500ms)
   expect tab.has_text(css(".toast"), "can't make sound") and tab.count(css(".pulse")) == 1
+}
+
+type Growth = List<(u8, Heading)> where it.size <= 12
+type Percent = Int where 0 <= it <= 100
+
+test "whenever a cut is made, the page plays every cue on time but the branch's later ones" (
+  growth: Growth,
+  motif: Motif,
+  tempo: Tempo,
+  pick: u8,
+  moment: Percent,
+) {
+  set_time_limit(5m)
+  garden = Garden { tree: scramble(growth), year: 3, motif, tempo }
+  base = garden.tree.shoots[garden.tree.shoots.size - 1 - Int(pick) % garden.tree.shoots.size]
+  pruned = garden.after_cut(base) catch _ { return }
+
+  // A cut may shorten the loop, so only the shorter one is listened to.
+  length = F64(loop_ticks(pruned.tree, motif)) * tempo.tick_ms
+  tab = open_tab("/?tree={label.write(garden)}")
+  tab.set_frame_rate(1)
+  choose(tab, name_of(base))
+  tab.click("Play")
+  start = now_ms() + lookahead_ms
+  wait(Duration.from_ms(length.to_int_clamped() * moment / 100))
+  tab.click(css(".prune"))
+  cut_at = now_ms() - start
+  wait(Duration.from_ms((length - cut_at).to_int_clamped()))
+
+  // A pear that the cut ripens may or may not ring in this loop.
+  old_bells = cues(garden).filter(cue => cue.tone.timbre == :bell).map(cue => cue.tone.shoot)
+  heard = Speaker.heard
+    .filter(note => note.tone.timbre != :bell or old_bells.has(note.tone.shoot))
+    .map(note => ((note.at - start).round(), note.tone))
+    .filter(note => note.0 < length)
+  due = cues(garden)
+    .map(cue => (F64(cue.tick) * tempo.tick_ms, cue.tone))
+    .filter(note => note.0 <= cut_at or pruned.tree.shoot(note.1.shoot) is not none)
+  expect in_order(heard) == in_order(due)
+}
+
+fn in_order(notes: [(F64, Tone)]) -> List<(Int, Int, Int, Int)> {
+  notes
+    .map(
+      ((at, tone)) => (
+        at.to_int_clamped(),
+        tone.shoot,
+        Int(tone.timbre),
+        tone.hertz.to_int_clamped(),
+      )
+    )
+    .sorted()
 }
