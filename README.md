@@ -14,50 +14,71 @@ slope. The page synthesizes all of its own sound.
 It's written in Stet, whose pages are experimental. It has been tried only in Chromium, and its sound
 has been measured by tests but not judged by ear.
 
-    stet run --watch    # serves it at http://127.0.0.1:8080
-    stet prove          # proves the claims
-    stet test           # runs the tests, some of them in Chromium
-    stet release        # writes the site to site/dist
+    stet run --watch     # serves it at http://127.0.0.1:8080
+    stet prove           # proves the claims
+    stet test            # runs the tests, some of them in Chromium
+    stet test --scripts  # also listens to the real speaker, which takes Python 3
+    stet release         # writes the site to site/dist
 
 ## The rules that it keeps
 
 **New growth uses exactly the season's whole units of vigor, shared by light and position.**
 - Proved: a season that passes adds exactly one shoot for each unit, and leaves the old wood as it
-  was. Apart from those that cuts wake, the bud that's picked for a unit draws at least as hard as
-  any other that has room, and one is found whenever any has room. A cut never takes light from a peg.
-- Only tested: how light and position set a bud's draw, that a season gives every unit that the cuts
-  leave to the picked bud, and that it's refused only when the wall lacks room.
+  was. Each unit that the cuts leave goes, in its turn, to a bud that draws at least as hard as any
+  other with room. A season is refused just when no choice of buds could fit all of its shoots.
+- Proved: a bud's draw follows the formula in competing.stet. Of two buds that are otherwise alike,
+  the lower or more shaded one never draws harder. A cut never takes light from a peg.
+- Only tested: how many units each year has, and which of two equally strong buds grows.
 
 **Each cut wakes a bud below it next season, whenever one has room and the vigor lasts.**
 - Proved: a cut is remembered after the year's earlier ones, moves with its shoot in a tie, and goes
   when that shoot is cut away. A season that passes serves those cuts first and in order, each with a
-  shoot of its own, from the nearest wood on the way down that has a bud that counts. A cut goes
-  without only if no bud counts or the vigor is spent, and none is left waiting afterward.
-- Only tested, against hand-worked cases and a slow model: which shoots are on the way down, that
-  the strongest of that shoot's buds is the one that grows, and that the dotted shoots are the ones
-  that grow, also after Undo, a reload or a link.
+  shoot of its own, from the nearest wood on the way down that has a bud that counts. The strongest of
+  that shoot's buds that count is the one that grows. A cut goes without only if no bud counts or the
+  vigor is spent, and none is left waiting afterward. The forecast is just what the season adds.
+- Only tested: that the dotted shoots are drawn from that forecast, and that it's the same after Undo,
+  a reload or a link.
 
 **A branch never sounds before the pulse reaches its fork.**
-- Proved: no note of the score, and no pear's bell, starts before the pulse reaches its shoot's fork.
-  A shoot's notes start only after those of all the wood that carries it have ended, though a sound
-  may ring on. Every shoot on the tree has notes in the score, and nothing else does.
-- Only tested: the notes' exact times and pitches, against hand-worked cases and a slow model of the
-  pulses, and that the page plays them at those times.
+- Proved: the page's cues are the score's notes and the pears' bells, with none missing and nothing
+  added. Every shoot on the tree has some, and nothing else does. Each starts while the pulse is on
+  its shoot, and after every cue of the wood that carries it. A shoot's notes in the score start only
+  after that wood's have ended, though a sound may ring on.
+- Proved: the start that's worked out for a note is never before it's due, by the speaker's last
+  matching of its two clocks. A late note that's kept still starts before one that's due a step later.
+- Only tested: the pulse's exact times and the notes' pitches, against hand-worked cases and a slow
+  model. So is all that lies between the cues and the ear: that each is handed over once and on time,
+  and what's heard after a stall or when the audio's clock drifts, starts late or stops.
 
 **Pruning silences only that branch and what grows from it.**
-- Proved: any shoot but the trunk can be cut, and the cut removes just that branch. The score
-  afterward is the old one without that branch's notes, with every other at the same pitch and time.
-- Only tested: which shoots count as a branch, that a cut in the middle of a loop hushes them while
-  the rest play on, and that no other note gets quieter.
+- Proved: a branch is just the wood that leads down, peg by peg, to its base. Any shoot but the trunk
+  can be cut, and the cut removes just that branch. The shears tell the speaker to hush the ids of
+  that branch's shoots, and of no other shoot on the tree.
+- Proved: afterward no cue of that branch is left, and every other note and bell keeps its time, its
+  pitch and its instrument. The only new sound is the bell of a pear that the cut's light has ripened.
+- Only tested: that the loop goes on through a cut, that no other note gets quieter or changes sides,
+  and that the speaker fades the notes that it's told to, and only those.
 
-**The tree stays a tree.** It's proved that there's always a trunk, that every other shoot grows from
-one on the tree, and that each ends at a peg of its own on the wall. A tie changes one heading, and
-is refused exactly when the result wouldn't fit.
+**The tree stays a tree.** It's proved that there's always just one trunk, that every other shoot
+grows from one on the tree, and that each has an id of its own and ends at a peg of its own on the
+wall. A tie changes one heading, and is refused exactly when the result wouldn't fit.
 
-The proofs are about calls that return, and don't rule out a panic. The drawings, the gestures,
-saving, links, pears and the synthesizer are only tested. Two things have no test: the real speaker's
-timing and fades, since the page tests listen through a fake one, and the dropping of late notes
-after the page has stalled.
+The proofs are about calls that return, and don't rule out a panic. The one about the shears also
+assumes that the page's vars behave as Stet's experimental model says. The drawings, the gestures,
+saving, links, blossom and the synthesizer are only tested.
+
+The page tests listen through a fake speaker. test/sound.py listens to the real one: it runs the built
+site in Chromium, steps the page's clock by hand, and has the audio engine render in step with it. It
+taps each note before the echo. No test covers the delay of a real sound card.
+
+## What you hear
+
+- A cut, Stop or a change fades the ringing notes to a hundredth in about 0.1 s, and those that
+  haven't begun never do. The garden's echo of what was already played takes up to 2.4 s to die.
+- The sound is matched to the picture whenever the two have drifted 50 ms apart.
+- After the page stalls, a note that's over half a tick late is dropped, and the rest are on time.
+- If the audio is slow to start or is interrupted, the pulse goes on without it. As each note is handed
+  to the speaker, those still waiting that have become over 150 ms late are dropped.
 
 ## What a cut wakes
 
@@ -88,12 +109,13 @@ after the page has stalled.
 
 ## The code
 
-It's all in site/src.
+It's all in site/src, apart from the speaker's test in test/.
 
 | | |
 |-|-|
-| The rules, with no vars or views | wall, tree, growth, waking, fruit, motif, tuning, score, garden, label, forms |
-| The sound | performance, synth, studio, speaker, player, recording, wave_file |
+| The rules, with no vars or views | wall, tree, growth, fruit, motif, tuning, score, garden, label, forms |
+| What the claims mean, which never runs | branching, competing, waking, room, hearing |
+| The sound | performance, timing, synth, studio, speaker, player, recording, wave_file |
 | The state | gardener, preview, commands |
 | The picture | stage, geometry, limbs, scenery, pear_tree, sap, handles, navigation, wording |
 | The rest of the page | app, controls, roll, shoot_card, music_cards, nursery, sharing, help, welcome |
