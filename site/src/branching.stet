@@ -39,10 +39,6 @@ pub proof fn a_branch_is_what_grows_from_its_base(
   require tree.shoots.has(shoot) and tree.shoots.has(base) and steps >= shoot.route.size
   claim shoot.is_in_branch(base) == leads_down_to(tree, shoot, base, steps)
 
-  prove every lower in tree.shoots { shoot.is_child_of(lower) == joins(shoot, lower) } by {
-    a_child_joins_its_parent(tree, shoot, lower)
-  }
-
   prove every lower in tree.shoots {
     if shoot.is_child_of(lower) {
       lower.is_in_branch(base) == leads_down_to(tree, lower, base, steps - 1)

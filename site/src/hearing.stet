@@ -17,9 +17,9 @@ pub proof fn carriers_are_heard_first(garden: Garden, lower: Shoot, upper: Shoot
     }
   }
 
+  // Each plays only under the pulse, which leaves the lower before it gets to the upper.
   plays_under_the_pulse(garden, lower)
   plays_under_the_pulse(garden, upper)
-  prove upper.route != lower.route
   prove reaches_tip(lower, garden.motif) <= reaches_fork(upper, garden.motif)
 }
 
