@@ -53,3 +53,10 @@ test "a broken link says so, and changes nothing" {
   tab.visit("/?tree=3.bosc.alle")
   expect tab.has_text(css(".toast"), "cut short") and figures(tab) == "Year 2, 4 shoots, 3 voices"
 }
+
+test "opening a link leaves the page at its own address, and the next link starts with that" {
+  tab = open_tab("/pear.html?tree=3.bosc.allegro.0x12.u-0L1")
+  expect tab.address() == "/pear.html"
+  tab.click("Share")
+  expect tab.value("Link") == "https://page.test/pear.html?tree=3.bosc.allegro.0x12.u-0L1"
+}
