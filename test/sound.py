@@ -16,6 +16,9 @@ SITE = pathlib.Path(os.environ["SITE"])
 HERE = pathlib.Path(__file__).parent / "sound"
 SECONDS_ALLOWED = 240
 
+# The site has to work in any folder, so it's served from one, and the top of the host has no page.
+FOLDER = "/garden"
+
 reports = queue.Queue()
 
 
@@ -25,16 +28,19 @@ class Handler(http.server.SimpleHTTPRequestHandler):
 
     def do_GET(self):
         path = self.path.partition("?")[0]
-        if path == "/":
+        if path in (f"{FOLDER}/", f"{FOLDER}/index.html"):
             # The rig has to replace the clocks before the page's own script reads them.
             page = (SITE / "index.html").read_text()
-            self.reply("text/html", page.replace("<script", '<script src="rig.js"></script><script', 1))
+            self.reply("text/html", page.replace("<script", '<script src="/rig.js"></script><script', 1))
         elif path == "/cases":
             self.reply("text/html", '<body><script type="module" src="cases.js"></script>')
         elif path in ("/rig.js", "/cases.js"):
             self.reply("text/javascript", (HERE / path[1:]).read_text())
-        else:
+        elif path.startswith(f"{FOLDER}/"):
+            self.path = self.path.removeprefix(FOLDER)
             super().do_GET()
+        else:
+            self.send_error(404)
 
     def do_POST(self):
         body = self.rfile.read(int(self.headers["Content-Length"]))

@@ -2,7 +2,7 @@
 
 // Each shoot of this tree ends in a column of its own, so a note's side says which one played it.
 // The twig grows from the left arm.
-const link = "/?tree=3.comice.andante.0312.u-0l2-0r2-1l3";
+const link = "/garden/?tree=3.comice.andante.0312.u-0l2-0r2-1l3";
 const shootInColumn = { "0": "trunk", "-1": "left", "1": "right", "-2": "twig" };
 const panOfColumn = 0.17;
 
@@ -201,18 +201,38 @@ test("audio that's interrupted doesn't come back with a branch ahead of the puls
   expectHeard(rig, { ...silent, trunk: [...score.trunk, 5500, 5750] });
 });
 
+// The page tests can't serve the site from a folder, so that's tried here.
+for (const page of ["/garden/", "/garden/index.html"]) {
+  test(`a link that's passed on from ${page} leads back there, and plays the same tree`, async open => {
+    const first = await open(link.replace("/garden/", page));
+    await first.click("Share");
+    const passedOn = new URL(first.fieldValue("Link"));
+    expect(passedOn.pathname === page, `it leads to ${passedOn.pathname}`);
+    const rig = await open(passedOn);
+    await rig.click("Play");
+    await rig.wait(oneLoop);
+    expectHeard(rig, score);
+  });
+}
+
 async function failureOf(run) {
-  const frames = [];
-  async function open() {
+  const frames = [], opened = [];
+  async function open(address = link) {
     localStorage.clear();
-    const frame = Object.assign(document.createElement("iframe"), { src: link });
+    const frame = Object.assign(document.createElement("iframe"), { src: address });
     frames.push(frame);
     await new Promise(resolve => document.body.append(Object.assign(frame, { onload: resolve })));
-    return frame.contentWindow.rig;
+    const { rig, location } = frame.contentWindow;
+    opened.push([location, new URL(address, window.location).pathname]);
+    return rig;
   }
 
   try {
     await run(open);
+    for (const [location, path] of opened) {
+      expect(location.pathname === path, `the page moved from ${path} to ${location.pathname}`);
+    }
+
     return frames.flatMap(frame => frame.contentWindow.rig.errors).join("; ");
   } catch (error) {
     return error.message;

@@ -101,6 +101,8 @@
     // The notes that have made any sound, earliest first. Times are milliseconds on the rig's clock.
     heard: () => notes.filter(note => note.start !== null).sort((a, b) => a.start - b.start),
 
+    fieldValue: label => document.querySelector(`[aria-label="${label}"]`).value,
+
     async click(label) {
       const find = () => [...document.querySelectorAll("button, input")]
         .find(it => (it.getAttribute("aria-label") ?? it.textContent.trim()) === label);
