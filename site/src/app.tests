@@ -70,3 +70,11 @@ test "a newcomer can hear a grown tree, and then go back to their own shoot" {
   tab.click("Undo")
   expect figures(tab) == "Year 1, 1 shoot, 1 voice" and tab.count(css(".welcome")) == 1
 }
+
+test "hearing a grown tree doesn't cost a newcomer the motif that they've written" {
+  tab = open_tab("/")
+  tab.click("Step 2, E")
+  tab.click("Hear a grown tree first")
+  tab.reload()
+  expect figures(tab) == "Year 1, 1 shoot, 1 voice" and tab.is_checked("Step 2, E")
+}

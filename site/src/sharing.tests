@@ -60,3 +60,12 @@ test "opening a link leaves the page at its own address, and the next link start
   tab.click("Share")
   expect tab.value("Link") == "https://page.test/pear.html?tree=3.bosc.allegro.0x12.u-0L1"
 }
+
+test "a link's tree isn't saved by Undo and Redo, or by a change that's taken back" {
+  tab = after_seasons(1)
+  tab.visit(link)
+  for button in each(["Undo", "Redo"], ["Adagio", "Undo"]) { tab.click(button) }
+  expect figures(tab) == "Year 3, 2 shoots, 1 voice, 1 pear"
+  tab.reload()
+  expect figures(tab) == "Year 2, 4 shoots, 3 voices"
+}
