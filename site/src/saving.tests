@@ -1,0 +1,65 @@
+// What's kept in the browser, however a gardener mixes their own work with other trees.
+import test_tabs { BrowserTab, open_tab }
+import ./forms { Form }
+import ./label
+import ./listener { Listener }
+import ./speaker { Speaker }
+
+with test_tabs, Speaker = Listener {}
+
+// It's in its first year, so the page still offers a grown tree to hear.
+const friends_tree = "1.bosc.allegro.0x12.r"
+
+type Step = link | hear | season | undo | redo | reload
+type Steps = List<Step> where it.size <= 10
+
+fn take_step(tab: BrowserTab, step: Step) {
+  match step {
+    :link => tab.visit("/?tree={friends_tree}")
+    :hear => if tab.is_visible("Hear a grown tree first") { tab.click("Hear a grown tree first") }
+    :season => tab.press("s")
+    :undo => tab.press("ctrl+z")
+    :redo => tab.press("ctrl+shift+z")
+    :reload => tab.reload()
+  }
+}
+
+// A page on which a newcomer has written a motif and nothing more.
+fn with_own_motif() -> BrowserTab {
+  tab = open_tab("/")
+  tab.set_frame_rate(1)
+  tab.click("Step 2, E")
+  tab.reload()
+  tab
+}
+
+fn label_shown(tab: BrowserTab) -> Text {
+  tab.click("Share")
+  link = tab.value("Link")
+  tab.click("Done")
+  link.cut('=').1 else panic("a link has a tree")
+}
+
+// The tree that the page would open with.
+fn label_saved() -> Text {
+  tab = open_tab("/")
+  saved = label_shown(tab)
+  tab.close()
+  saved
+}
+
+test "the tree that's saved is the one shown, unless that's only being listened to" (steps: Steps) {
+  set_time_limit(120s)
+  samples: List<Text> = [friends_tree, label.write(Form.espalier.garden())]
+  tab = with_own_motif()
+
+  // What was saved when each sample was last opened.
+  var beneath = Map<Text, Text>()
+  for step in steps {
+    (was_shown, was_saved) = (label_shown(tab), label_saved())
+    take_step(tab, step)
+    shown = label_shown(tab)
+    if step == :link or (step == :hear and shown != was_shown) { beneath[shown] = was_saved }
+    expect label_saved() == if samples.has(shown) { beneath[shown] } else { shown }
+  }
+}
