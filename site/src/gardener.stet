@@ -10,12 +10,16 @@ import ./wall { Heading }
 
 live saved = storage.slot("pear-tree", "", on.outside_change: take_up_saved())
 
-pub var garden = saved_garden()
+// Only the gardener's own tree is saved. Another is shown while they're just visiting it.
+data Plot { shown: Garden, own: Garden }
+
+var plot = plot_of(saved_garden())
+pub live garden = @plot.shown
 
 // Counts the changes that are made between loops. Each ends the loop that's playing.
 pub var revision = 0
 
-var history = undo.History<Garden>.new(max_steps: 200)
+var history = undo.History<Plot>.new(max_steps: 200)
 var chosen_id: Int? = none
 
 pub live chosen: Shoot? = if @chosen_id is some(id) { @garden.tree.shoot(id) } else { none }
@@ -24,12 +28,13 @@ pub live can_redo = @history.can_redo()
 
 pub live forecast = @garden.forecast()
 
+fn plot_of(own: Garden) -> Plot { Plot { shown: own, own } }
 fn saved_garden() -> Garden { label.read(@saved.value) else Garden {} }
-fn save() { @saved.set(label.write(@garden)) }
+fn save() { @saved.set(label.write(@plot.own)) }
 
 // Another tab has changed the garden. The history goes, or Undo would erase that tab's work.
 fn take_up_saved() {
-  @garden = saved_garden()
+  @plot = plot_of(saved_garden())
   @history.clear()
   after_jump()
 }
@@ -38,21 +43,27 @@ pub fn choose(id: Int?) { @chosen_id = id }
 
 pub fn change_to(garden: Garden) {
   if garden == @garden { return }
-  @history.record(copy @garden)
-  @garden = garden
+  keep(garden)
   @revision += 1
+}
+
+// Makes a tree the gardener's own, as a step that Undo takes back.
+fn keep(garden: Garden) {
+  @history.record(replace(edit @plot, plot_of(garden)))
   save()
 }
 
 // Shows a different tree. The gardener's own stays saved until this one is changed.
 pub fn visit(garden: Garden) {
-  @history.record(replace(edit @garden, garden))
+  @history.record(copy @plot)
+  @plot.shown = garden
   after_jump()
 }
 
 pub fn plant(garden: Garden) {
-  change_to(garden)
-  @chosen_id = none
+  if @plot == plot_of(garden) { return }
+  keep(garden)
+  after_jump()
 }
 
 pub fn pass_season() {
@@ -77,19 +88,18 @@ pub fn prune() {
   shoot = copy @chosen else return
   pruned = @garden.after_cut(shoot) catch refusal { return explain(refusal) }
   Speaker.hush(@garden.tree.branch_ids(shoot))
-  @history.record(replace(edit @garden, pruned))
+  keep(pruned)
   @chosen_id = none
-  save()
 }
 
 pub fn step_back() {
-  if not @history.undo(edit @garden) { return }
+  if not @history.undo(edit @plot) { return }
   after_jump()
   save()
 }
 
 pub fn step_forward() {
-  if not @history.redo(edit @garden) { return }
+  if not @history.redo(edit @plot) { return }
   after_jump()
   save()
 }

@@ -19,7 +19,7 @@ pub view Welcome() {
 }
 
 fn hear_a_grown_tree() {
-  gardener.plant(Form.espalier.garden())
+  gardener.visit(Form.espalier.garden())
   if not player.is_playing { player.toggle() }
   toasts.show("This one is in its seventh year. Undo goes back to your own shoot.", duration: 8s)
 }
