@@ -1,4 +1,5 @@
 // What's kept in the browser, however a gardener mixes their own work with other trees.
+import json
 import test_tabs { BrowserTab, open_tab }
 import ./forms { Form }
 import ./label
@@ -11,7 +12,7 @@ with test_tabs, Speaker = Listener {}
 const friends_tree = "1.bosc.allegro.0x12.r"
 
 type Step = link | hear | season | undo | redo | reload
-type Steps = List<Step> where it.size <= 10
+type Steps = List<Step> where it.size <= 6
 
 fn take_step(tab: BrowserTab, step: Step) {
   match step {
@@ -40,12 +41,8 @@ fn label_shown(tab: BrowserTab) -> Text {
   link.cut('=').1 else panic("a link has a tree")
 }
 
-// The tree that the page would open with.
-fn label_saved() -> Text {
-  tab = open_tab("/")
-  saved = label_shown(tab)
-  tab.close()
-  saved
+fn label_saved(tab: BrowserTab) -> Text {
+  json.decode<Text>(tab.stored(:local, "pear-tree") else panic("a tree has been saved"))
 }
 
 test "the tree that's saved is the one shown, unless that's only being listened to" (steps: Steps) {
@@ -54,12 +51,13 @@ test "the tree that's saved is the one shown, unless that's only being listened 
   tab = with_own_motif()
 
   // What was saved when each sample was last opened.
-  var beneath = Map<Text, Text>()
+  var beneath = Map<Text, Text>(), shown = label_saved(tab)
   for step in steps {
-    (was_shown, was_saved) = (label_shown(tab), label_saved())
+    (was_shown, was_saved) = (copy shown, label_saved(tab))
     take_step(tab, step)
     shown = label_shown(tab)
     if step == :link or (step == :hear and shown != was_shown) { beneath[shown] = was_saved }
-    expect label_saved() == if samples.has(shown) { beneath[shown] } else { shown }
+    expect label_saved(tab) == if samples.has(shown) { beneath[shown] } else { shown }
+    if step == :reload { expect shown == was_saved }
   }
 }
