@@ -22,3 +22,13 @@ test "leaving the nursery changes nothing, and starting over is kept" {
   tab.reload()
   expect figures(tab) == "Year 1, 1 shoot, 1 voice"
 }
+
+test "a tree that another has replaced can be planted again after a reload" {
+  tab = after_seasons(2)
+  tab.click("Nursery")
+  tab.click("Plant the Fan")
+  tab.reload()
+  tab.click("Nursery")
+  tab.click("Plant the Tree of year 3")
+  expect figures(tab) == "Year 3, 8 shoots, 4 voices"
+}

@@ -69,3 +69,14 @@ test "a link's tree isn't saved by Undo and Redo, or by a change that's taken ba
   tab.reload()
   expect figures(tab) == "Year 2, 4 shoots, 3 voices"
 }
+
+test "a gardener who changes a friend's tree in another tab can still get their own back" {
+  first = after_seasons(1)
+  second = open_tab(link)
+  second.click("Adagio")
+  second.close()
+  wait(100ms)
+  first.click("Nursery")
+  first.click("Plant the Tree of year 2")
+  expect figures(first) == "Year 2, 4 shoots, 3 voices"
+}
