@@ -2,6 +2,7 @@
 import json
 import test_tabs { BrowserTab, open_tab }
 import ./forms { Form }
+import ./garden { Garden }
 import ./label
 import ./listener { Listener }
 import ./speaker { Speaker }
@@ -11,13 +12,14 @@ with test_tabs, Speaker = Listener {}
 // It's in its first year, so the page still offers a grown tree to hear.
 const friends_tree = "1.bosc.allegro.0x12.r"
 
-type Step = link | hear | season | undo | redo | reload
+type Step = link | hear | start_over | season | undo | redo | reload
 type Steps = List<Step> where it.size <= 6
 
 fn take_step(tab: BrowserTab, step: Step) {
   match step {
     :link => tab.visit("/?tree={friends_tree}")
     :hear => if tab.is_visible("Hear a grown tree first") { tab.click("Hear a grown tree first") }
+    :start_over => for button in ["Nursery", "Start over from one shoot"] { tab.click(button) }
     :season => tab.press("s")
     :undo => tab.press("ctrl+z")
     :redo => tab.press("ctrl+shift+z")
@@ -45,13 +47,19 @@ fn label_saved(tab: BrowserTab) -> Text {
   json.decode<Text>(tab.stored(:local, "pear-tree") else panic("a tree has been saved"))
 }
 
-test "the tree that's saved is the one shown, unless that's only being listened to" (steps: Steps) {
+fn labels_set_aside(tab: BrowserTab) -> List<Text> {
+  json.decode<List<Text>>(tab.stored(:local, "pear-tree-set-aside") else "[]")
+}
+
+test "a tree is saved unless it's only being heard, and set aside when another replaces it" (
+  steps: Steps,
+) {
   set_time_limit(120s)
   samples: List<Text> = [friends_tree, label.write(Form.espalier.garden())]
   tab = with_own_motif()
 
   // What was saved when each sample was last opened.
-  var beneath = Map<Text, Text>(), shown = label_saved(tab)
+  var beneath = Map<Text, Text>(), shown = label_saved(tab), replaced = Set<Text>()
   for step in steps {
     (was_shown, was_saved) = (copy shown, label_saved(tab))
     take_step(tab, step)
@@ -59,5 +67,10 @@ test "the tree that's saved is the one shown, unless that's only being listened 
     if step == :link or (step == :hear and shown != was_shown) { beneath[shown] = was_saved }
     expect label_saved(tab) == if samples.has(shown) { beneath[shown] } else { shown }
     if step == :reload { expect shown == was_saved }
+
+    // A bare seedling is nobody's work.
+    is_replaced = step == :start_over or (step == :season and samples.has(was_shown))
+    if is_replaced and was_saved != label.write(Garden {}) { replaced.add(was_saved) }
+    expect labels_set_aside(tab).sorted() == replaced.keys().sorted()
   }
 }
