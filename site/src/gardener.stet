@@ -4,6 +4,7 @@ import extra/undo
 import widgets/toasts
 import ./garden { Garden }
 import ./label
+import ./shelf
 import ./speaker { Speaker }
 import ./tree { Refusal, Shoot }
 import ./wall { Heading }
@@ -47,9 +48,14 @@ pub fn change_to(garden: Garden) {
   @revision += 1
 }
 
-// Makes a tree the gardener's own, as a step that Undo takes back.
-fn keep(garden: Garden) {
-  @history.record(replace(edit @plot, plot_of(garden)))
+// Makes a tree the gardener's own, as a step that Undo takes back. Unless it was made from their
+// old one, that's set aside first. If it can't be, the new one is only visited.
+fn keep(garden: Garden, is_planted: Bool = false) {
+  is_another_tree = is_planted or @plot.shown != @plot.own
+  @history.record(copy @plot)
+  @plot.shown = garden
+  if is_another_tree and not shelf.set_aside(@plot.own) { return }
+  @plot.own = garden
   save()
 }
 
@@ -62,7 +68,7 @@ pub fn visit(garden: Garden) {
 
 pub fn plant(garden: Garden) {
   if @plot == plot_of(garden) { return }
-  keep(garden)
+  keep(garden, is_planted: true)
   after_jump()
 }
 

@@ -1,4 +1,4 @@
-// A dialog in which to start over, from one shoot or from a trained tree.
+// A dialog in which to start over, from one shoot, a trained tree or one that was set aside.
 import icons { Icon }
 import widgets/dialog
 import ./forms { Form }
@@ -6,6 +6,7 @@ import ./garden { Garden }
 import ./gardener
 import ./geometry { ground, wire_y }
 import ./limbs { limbs_of }
+import ./shelf
 import ./wall { wire_count }
 
 pub view NurseryButton() {
@@ -22,7 +23,7 @@ pub view NurseryButton() {
   if @is_open {
     <dialog.Dialog class="nursery" aria-label="The nursery" on.close={@is_open = false}>
       <h2>"The nursery"</h2>
-      <p class="muted">"Plant one of these in place of your tree. Undo brings yours back."</p>
+      <p class="muted">"Plant one of these in place of your tree. Yours is set aside here."</p>
       <div class="stock">
         for form in Form.all {
           <Offer
@@ -39,8 +40,26 @@ pub view NurseryButton() {
         </button>
         <button on.click={@is_open = false}>"Keep my tree"</button>
       </footer>
+      if not shelf.gardens.is_empty() {
+        <h3>"Set aside"</h3>
+        <div class="stock set-aside">
+          for i, garden in shelf.gardens key i {
+            <Offer
+              label="Tree of year {garden.year}"
+              about={summary(garden)}
+              garden={garden}
+              on.click={plant(garden)}
+            />
+          }
+        </div>
+      }
     </dialog.Dialog>
   }
+}
+
+fn summary(garden: Garden) -> Text {
+  shoots = garden.tree.shoots.size.with_noun("shoot", "shoots")
+  "{shoots}, {garden.variety.label}, {garden.tempo.label}"
 }
 
 view Offer(label: Str, about: Str, garden: Garden, ...button) {

@@ -1,4 +1,4 @@
-import test_tabs
+import test_tabs { css, open_tab, wait }
 import ./visitor { after_seasons, figures }
 
 with test_tabs
@@ -31,4 +31,40 @@ test "a tree that another has replaced can be planted again after a reload" {
   tab.click("Nursery")
   tab.click("Plant the Tree of year 3")
   expect figures(tab) == "Year 3, 8 shoots, 4 voices"
+}
+
+test "the trees that are set aside are listed once each, newest first, and none is the nursery's" {
+  tab = after_seasons(1)
+  for offer in ["Fan", "Espalier", "Tree of year 2", "Fan"] {
+    tab.click("Nursery")
+    tab.click("Plant the {offer}")
+  }
+
+  for button in ["Allegro", "Nursery", "Start over from one shoot", "Nursery"] { tab.click(button) }
+  expect tab.texts(css(".set-aside small"))
+    == ["42 shoots, Bosc, Allegro", "4 shoots, Comice, Andante"]
+}
+
+test "a tree isn't replaced until the browser has had room to set it aside" {
+  tab = after_seasons(1)
+  tab.set_storage_full(true)
+  for button in ["Nursery", "Plant the Fan"] { tab.click(button) }
+  tab.set_storage_full(false)
+  tab.click("Allegro")
+  tab.reload()
+  expect figures(tab).starts_with("Year 7, 42 shoots")
+  for button in ["Nursery", "Plant the Tree of year 2"] { tab.click(button) }
+  expect figures(tab) == "Year 2, 4 shoots, 3 voices"
+}
+
+test "two tabs set their trees aside in the same place" {
+  (first, second) = (after_seasons(1), open_tab("/"))
+  for (tab, tempo) in [(first, "Adagio"), (second, "Allegro"), (first, "Adagio")] {
+    for button in [tempo, "Nursery", "Start over from one shoot"] { tab.click(button) }
+    wait(100ms)
+  }
+
+  second.click("Nursery")
+  expect second.texts(css(".set-aside small"))
+    == ["1 shoot, Comice, Adagio", "1 shoot, Comice, Allegro", "4 shoots, Comice, Adagio"]
 }

@@ -5,6 +5,7 @@ import ./forms { Form }
 import ./garden { Garden }
 import ./label
 import ./listener { Listener }
+import ./shelf { Shelf }
 import ./speaker { Speaker }
 
 with test_tabs, Speaker = Listener {}
@@ -48,7 +49,7 @@ fn label_saved(tab: BrowserTab) -> Text {
 }
 
 fn labels_set_aside(tab: BrowserTab) -> List<Text> {
-  json.decode<List<Text>>(tab.stored(:local, "pear-tree-set-aside") else "[]")
+  json.decode<Shelf>(tab.stored(:local, "pear-tree-set-aside") else `{}`).labels
 }
 
 test "a tree is saved unless it's only being heard, and set aside when another replaces it" (

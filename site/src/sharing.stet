@@ -21,7 +21,10 @@ task open_link {
 
   if garden == gardener.garden { return }
   gardener.visit(garden)
-  toasts.show("This tree came from your link. Undo goes back to your own.", duration: 8s)
+  toasts.show(
+    "This tree came from your link. Undo goes back to yours, and a change sets yours aside in the Nursery.",
+    duration: 8s,
+  )
 }
 
 action download() {
