@@ -28,6 +28,27 @@ test "a garden reads back as it was written" (
   expect cut_words(again.tree) == cut_words(garden.tree)
 }
 
+fn open_in_year(year: Int) -> Garden? { read("{year}.comice.andante.0312.u") }
+
+fn last_year_of_a_link() -> Int {
+  var opens = 1, is_refused = Int.max_value()
+  while is_refused - opens > 1 {
+    year = opens + (is_refused - opens) / 2
+    if open_in_year(year) is none { is_refused = year } else { opens = year }
+  }
+
+  opens
+}
+
+test "whatever a link opens reads back from its save, however it's tended" (
+  years_to_spare: u8,
+  acts: List<Act>,
+) {
+  var garden = open_in_year(last_year_of_a_link() - years_to_spare) else panic("it didn't open")
+  for act in acts { garden = after(garden, act) }
+  expect read(write(garden)).map(write) == write(garden)
+}
+
 test "a label names each part of the garden" {
   garden = read("3.bosc.allegro.0x12.r-0u2-0L2-1l3") else panic("it couldn't be read")
   expect (garden.year, garden.variety, garden.tempo) == (3, :bosc, :allegro)
