@@ -1,4 +1,5 @@
 // The garden on the page, and what the gardener can do to it.
+import json
 import storage
 import extra/undo
 import widgets/toasts
@@ -9,7 +10,13 @@ import ./speaker { Speaker }
 import ./tree { Refusal, Shoot }
 import ./wall { Heading }
 
-live saved = storage.slot("pear-tree", "", on.outside_change: take_up_saved())
+// The slot keeps a copy of any text that it can't read, before it saves over that.
+live saved = storage.slot(
+  "pear-tree",
+  label.write(Garden {}),
+  from_text: readable_label,
+  on.outside_change: take_up_saved(),
+)
 
 // Only the gardener's own tree is saved. Another is shown while they're just visiting it.
 data Plot { shown: Garden, own: Garden }
@@ -30,8 +37,20 @@ pub live can_redo = @history.can_redo()
 pub live forecast = @garden.forecast()
 
 fn plot_of(own: Garden) -> Plot { Plot { shown: own, own } }
-fn saved_garden() -> Garden { label.read(@saved.value) else Garden {} }
+fn saved_garden() -> Garden { label.read(@saved.value) else panic("the slot's label is readable") }
 fn save() { @saved.set(label.write(@plot.own)) }
+
+fn readable_label(stored: Str) -> Text? {
+  text = try json.try_decode<Text>(stored)
+  _ = try label.read(text)
+  text
+}
+
+task report_unreadable_save {
+  run while @saved.is_unreadable
+
+  toasts.show("Your saved tree couldn't be read, so this is a new one.", kind: :error)
+}
 
 // Another tab has changed the garden. The history goes, or Undo would erase that tab's work.
 fn take_up_saved() {

@@ -13,8 +13,10 @@ import ./tree { Cut, Shoot, Tree }
 import ./tuning { Variety }
 import ./wall { Heading, peg_count }
 
-// Nobody will let this many seasons pass, and a year near the largest Int couldn't be followed.
-const last_year = 1_000_000_000
+// A year near the largest Int couldn't be followed. A link can name any year up to its limit, so a
+// save has room for more seasons after that than anybody will let pass.
+const last_linked_year = 1_000_000_000
+const last_year = 2 * last_linked_year
 
 pub fn write(garden: Garden) -> Text {
   steps = garden.motif.steps.map(step => if step is some(degree) { "{degree}" } else { "x" })
@@ -49,6 +51,11 @@ pub fn read(text: Str) -> Garden? {
     variety: try Variety.from_name(variety),
     tempo: try Tempo.from_name(tempo),
   }
+}
+
+pub fn read_link(text: Str) -> Garden? {
+  garden = try read(text)
+  if garden.year <= last_linked_year { garden } else { none }
 }
 
 fn read_motif(text: Str) -> Motif? {

@@ -28,7 +28,7 @@ test "a garden reads back as it was written" (
   expect cut_words(again.tree) == cut_words(garden.tree)
 }
 
-fn open_in_year(year: Int) -> Garden? { read("{year}.comice.andante.0312.u") }
+fn open_in_year(year: Int) -> Garden? { read_link("{year}.comice.andante.0312.u") }
 
 fn last_year_of_a_link() -> Int {
   var opens = 1, is_refused = Int.max_value()

@@ -14,7 +14,7 @@ task open_link {
   // A reload should come back to the gardener's own work, and not to the link. The page may be in
   // any folder. One whose path starts with two slashes can't be named, and keeps its address.
   if Href.on_this_site(window.location.pathname) is some(page) { router.replace(page) }
-  garden = label.read(text) else {
+  garden = label.read_link(text) else {
     toasts.show("That link doesn't describe a tree. It may have been cut short.", kind: :error)
     return
   }
