@@ -74,6 +74,19 @@ for (const speed of [0.97, 1.03]) {
   });
 }
 
+// A note is handed over 200 ms ahead, in which time this clock gains 6 ms that nobody can foresee.
+test("an audio clock that gains doesn't bring a branch in ahead of the pulse", async open => {
+  const rig = await open();
+  rig.audioSpeed = 1.03;
+  await rig.click("Play");
+  await rig.wait(oneLoop);
+  for (const shoot of ["left", "right", "twig"]) {
+    const times = score[shoot];
+    const lead = Math.max(...notesOf(rig, shoot).map((note, i) => times[i] - note.start));
+    expect(notesOf(rig, shoot).length === 4 && lead <= 6, `the ${shoot} was ${Math.round(lead)} ms early`);
+  }
+});
+
 // By 1450, the left arm's next note has been handed to the speaker. At 1568 the engine renders the
 // buffer that it starts in, so a later cut can only fade it.
 for (const time of [1300, 1450, 1567]) {
