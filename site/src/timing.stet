@@ -12,6 +12,9 @@ const most_lateness = 0.15
 // The audio's clock moves in jumps, which would make the rhythm limp. So the two clocks are only
 // matched up again when they have really drifted.
 pub fn matched_lead(lead: F64, measured: F64) -> F64 {
+  // Going by the latest reading of the clocks, no note is ahead of its pulse.
+  claim not (result < measured)
+
   if (measured - lead).abs() > most_drift { measured } else { lead }
 }
 
