@@ -59,7 +59,7 @@ action resume(context: AudioContext) {
 fn start_note(tone: Tone, at: F64) {
   some((context, studio)) = edit @audio else return
   now = context.current_time
-  @lead = matched_lead(@lead, now - now_ms() / 1000.0)
+  @lead = matched_lead(@lead, now - now_ms() / 1000.0, context.base_latency)
 
   // If the audio's clock has stood still, the notes that are waiting on it have missed their pulse.
   fade_out(note => note.start >= now and is_too_late(note.start, note.due, @lead))

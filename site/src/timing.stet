@@ -9,13 +9,13 @@ const most_drift = 0.05
 // This is less than the shortest step, so a late note can't fall behind the one after it.
 const most_lateness = 0.15
 
-// The audio's clock moves in jumps, which would make the rhythm limp. So the two clocks are only
-// matched up again when they have really drifted.
-pub fn matched_lead(lead: F64, measured: F64) -> F64 {
+// The audio's clock moves in jumps, and following those would make the rhythm limp. So the lead
+// keeps to the highest reading, and only comes down when that clock has really fallen behind.
+pub fn matched_lead(lead: F64, measured: F64, jump: F64) -> F64 {
   // Going by the latest reading of the clocks, no note is ahead of its pulse.
   claim not (result < measured)
 
-  if (measured - lead).abs() > most_drift { measured } else { lead }
+  if measured > lead or lead - measured > max(most_drift, 2.0 * jump) { measured } else { lead }
 }
 
 pub fn is_too_late(start: F64, due: F64, lead: F64) -> Bool { start > due + lead + most_lateness }
@@ -55,7 +55,22 @@ test "a note starts when it's due, or at once if it's a little late, or else nev
   expect start_time(10.0, -8.0, 2.16) is none
 }
 
-test "the clocks are matched up only when they're over 50 ms apart" {
-  leads = [-8.06, -8.04, -7.96, -7.94].map(measured => matched_lead(-8.0, measured))
-  expect leads == [-8.06, -8.0, -8.0, -7.94]
+test "the clocks are matched up when the audio's is ahead, or over 50 ms behind" {
+  leads = [-8.06, -8.04, -7.99, -7.94].map(measured => matched_lead(-8.0, measured, 0.01))
+  expect leads == [-8.06, -8.0, -7.99, -7.94]
+}
+
+test "a steady clock shifts the rhythm by one jump at most, in all" (
+  jump_ms: u8,
+  phases: List<u8>,
+) {
+  jump = F64(jump_ms) / 1000.0
+  var lead = -8.0 - jump, shift = 0.0
+  for phase in phases {
+    next = matched_lead(lead, -8.0 - jump * F64(phase) / 255.0, jump)
+    shift += (next - lead).abs()
+    lead = next
+  }
+
+  expect shift <= jump + 1e-9
 }

@@ -41,6 +41,7 @@
     }
 
     get state() { return rig.isAudioRunning ? "running" : "suspended"; }
+    get baseLatency() { return bufferMs / 1000; }
     async resume() {}
 
     async passMillisecond() {
