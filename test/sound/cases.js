@@ -214,6 +214,20 @@ test("audio that's interrupted doesn't come back with a branch ahead of the puls
   expectHeard(rig, { ...silent, trunk: [...score.trunk, 5500, 5750] });
 });
 
+// With this motif each shoot has just its last note, and the next pulse leaves the ground at 5000.
+const sparseLink = link.replace("0312", "xxx2");
+
+test("audio that comes back during a rest doesn't play the last loop's twig", async open => {
+  const rig = await open(sparseLink);
+  await rig.click("Play");
+  await rig.wait(3800);
+  rig.isAudioRunning = false;
+  await rig.wait(5150 - 3800);
+  rig.isAudioRunning = true;
+  await rig.wait(700);
+  expectHeard(rig, { trunk: [950, 5750], left: [2325], right: [2325], twig: [] });
+});
+
 // The page tests can't serve the site from a folder, so that's tried here.
 for (const page of ["/garden/", "/garden/index.html"]) {
   test(`a link that's passed on from ${page} leads back there, and plays the same tree`, async open => {
