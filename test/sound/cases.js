@@ -228,6 +228,30 @@ test("audio that comes back during a rest doesn't play the last loop's twig", as
   expectHeard(rig, { trunk: [950, 5750], left: [2325], right: [2325], twig: [] });
 });
 
+// A note may be 150 ms late, and it can take the speaker 40 ms more to notice that.
+const sparseScore = { trunk: [950, 5750], left: [2325], right: [2325], twig: [3825] };
+for (const stop of [800, 930, 2200, 2300, 3700]) {
+  for (const length of [100, 180, 260, 700, 1500]) {
+    test(`audio that stops at ${stop} for ${length} plays each note with its pulse or never`, async open => {
+      const rig = await open(sparseLink);
+      await rig.click("Play");
+      await rig.wait(stop);
+      rig.isAudioRunning = false;
+      await rig.wait(length);
+      rig.isAudioRunning = true;
+      await rig.wait(6000 - stop - length);
+      for (const [shoot, times] of Object.entries(sparseScore)) {
+        const starts = notesOf(rig, shoot).map(note => note.start);
+        const fits = (start, due) => start >= due && start <= due + 190 + rig.bufferMs;
+        const isClear = due => due < stop || due > stop + length + 200;
+        const what = `the ${shoot} was heard at [${starts.map(Math.round)}], and was due at [${times}]`;
+        expect(starts.every(start => times.some(due => fits(start, due))), what);
+        expect(times.filter(isClear).every(due => starts.some(start => fits(start, due))), what);
+      }
+    });
+  }
+}
+
 // The page tests can't serve the site from a folder, so that's tried here.
 for (const page of ["/garden/", "/garden/index.html"]) {
   test(`a link that's passed on from ${page} leads back there, and plays the same tree`, async open => {
