@@ -37,7 +37,11 @@ pub live can_redo = @history.can_redo()
 pub live forecast = @garden.forecast()
 
 fn plot_of(own: Garden) -> Plot { Plot { shown: own, own } }
-fn saved_garden() -> Garden { label.read(@saved.value) else panic("the slot's label is readable") }
+
+fn saved_garden() -> Garden {
+  label.read(@saved.value) else panic("the slot's label is readable")
+}
+
 fn save() { @saved.set(label.write(@plot.own)) }
 
 fn readable_label(stored: Str) -> Text? {

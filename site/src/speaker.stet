@@ -56,13 +56,31 @@ action resume(context: AudioContext) {
   await context.resume() catch e { Log.line("the sound couldn't be resumed: {e}") }
 }
 
-fn start_note(tone: Tone, at: F64) {
-  some((context, studio)) = edit @audio else return
+// Matches the clocks, lets go of the notes that are over, and returns the time on the audio's
+// clock.
+fn keep_time(context: AudioContext) -> F64 {
   now = context.current_time
   @lead = matched_lead(@lead, now - now_ms() / 1000.0, context.base_latency)
+  @ringing.retain(note => note.until > now)
 
   // If the audio's clock has stood still, the notes that are waiting on it have missed their pulse.
   fade_out(note => note.start >= now and is_too_late(note.start, note.due, @lead))
+  now
+}
+
+// The audio may stop and come back during a rest, when no note is handed over.
+task watch_the_clock {
+  run while not @ringing.is_empty()
+
+  loop {
+    await sleep(40ms)
+    if @audio is some((context, _)) { _ = keep_time(context) }
+  }
+}
+
+fn start_note(tone: Tone, at: F64) {
+  some((context, studio)) = edit @audio else return
+  now = keep_time(context)
 
   // An interrupted clock may not move for a long time. One at 0 is only starting.
   if context.state != :running and now > 0.0 { return }
@@ -70,7 +88,6 @@ fn start_note(tone: Tone, at: F64) {
   due = at / 1000.0
   start = start_time(due, @lead, now) else return
   fader = studio.play(tone, start)
-  @ringing.retain(note => note.until > now)
   @ringing.push(Ringing {
     shoot: tone.shoot,
     fader,
