@@ -135,3 +135,15 @@ test "Undo ends the loop, so a branch that's gone is heard no more" {
   expect part(Speaker.heard, 1).is_empty()
   expect part(Speaker.heard, 0).map(note => note.0) == [0, 250, 500, 750, 1100, 1350]
 }
+
+test "tabbing to Prune shows what the cut would take and wake, until the focus moves on" {
+  tab = after_seasons(2)
+  choose(tab, left_arm)
+  before = forecast_pegs(tab)
+  tab.focus("Tie level to the right")
+  tab.press("tab")
+  expect tab.is_focused("Prune 3 shoots") and tab.count(css(".doomed .wood")) == 3
+  expect forecast_pegs(tab)[0] == "470.0 540.0"
+  tab.press("tab")
+  expect tab.count(css(".doomed")) == 0 and forecast_pegs(tab) == before
+}
