@@ -147,3 +147,14 @@ test "tabbing to Prune shows what the cut would take and wake, until the focus m
   tab.press("tab")
   expect tab.count(css(".doomed")) == 0 and forecast_pegs(tab) == before
 }
+
+test "for every shoot, the keys preview the very cut that they then make" {
+  tab = after_seasons(2)
+  tab.focus(css("#tree"))
+  for _ in 0..=each(1..8) { tab.press("right") }
+  tab.focus(css(".prune"))
+  (doomed, promised) = (tab.count(css(".doomed .wood")), forecast_pegs(tab))
+  tab.press("enter")
+  expect tab.count(css(".wood")) == 8 - doomed and tab.count(css(".doomed")) == 0
+  expect forecast_pegs(tab) == promised
+}
