@@ -83,6 +83,8 @@ view PruneButton(shoot: Shoot) {
     disabled={shoot.is_trunk()}
     on.pointerenter={if not shoot.is_trunk() { preview.consider(:cut) }}
     on.pointerleave={preview.cancel()}
+    on.focus={preview.consider(:cut)}
+    on.blur={preview.cancel()}
     on.click={
       preview.cancel()
       gardener.prune()
