@@ -2,7 +2,7 @@
 import ./growth
 import ./motif { Motif, first_motif }
 import ./room { has_room_for }
-import ./tree { Shoot, Tree }
+import ./tree { Shoot, Tree, is_after_tie, records_cut }
 import ./tuning { Variety }
 import ./wall { Heading }
 
@@ -39,6 +39,12 @@ pub fn Garden.after_season(self) -> Garden? {
 }
 
 pub fn Garden.after_tie(self, shoot: Shoot, heading: Heading) -> Garden {
+  claim succeeds == @tree.fits_tie(shoot, heading)
+  claim if succeeds {
+    is_after_tie(result.tree, @tree, shoot, heading)
+      and identical(result, Garden { ..self, tree: result.tree })
+  }
+
   var tree = copy @tree
   tree.tie(shoot, heading)
   Garden { ..self, tree }
@@ -55,6 +61,8 @@ pub fn Garden.after_cut(self, base: Shoot) -> Garden {
     result.tree.shoots == @tree.shoots.filter(shoot => not shoot.is_in_branch(base))
       and identical(result, Garden { ..self, tree: result.tree })
   }
+
+  claim if succeeds and @tree.shoots.has(base) { records_cut(result.tree, @tree, base) }
 
   var tree = copy @tree
   tree.prune(base)

@@ -114,6 +114,12 @@ pub fn prune() {
       and every other in @garden.tree.shoots { ids.has(other.id) == other.is_in_branch(base) }
   }
 
+  // The tree that it keeps is the one that the claims about a cut are about.
+  claim (keep called) == (Speaker.hush called)
+  claim before keep(kept, _) {
+    old @chosen is some(base) and kept == (old @garden).after_cut(base)
+  }
+
   shoot = copy @chosen else return
   pruned = @garden.after_cut(shoot) catch refusal { return explain(refusal) }
   Speaker.hush(@garden.tree.branch_ids(shoot))

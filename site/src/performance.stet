@@ -35,6 +35,10 @@ pub fn cues(garden: Garden) -> List<Cue> {
     any note in score(garden.tree, garden.motif) { comes_from(cue, note, garden) }
   }
 
+  // Nor is anything played twice.
+  claim result.size
+    == score(garden.tree, garden.motif).sum(note => if has_bell(note, garden) { 2 } else { 1 })
+
   notes = score(garden.tree, garden.motif)
   notes.flat_map(note => cues_of(note, garden, notes))
 }

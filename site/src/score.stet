@@ -33,6 +33,17 @@ pub fn phrase(shoot: Shoot, motif: Motif) -> List<Note> {
       and reaches_fork(shoot, motif) <= note.start < note.end <= reaches_tip(shoot, motif)
   }
 
+  // It has every step but the rests, once each, at the pitch of its wire and the pace of its slope.
+  claim result.size == motif.steps.count(step => step is not none)
+  claim every step, above_wire in motif.steps {
+    if above_wire is some(degree) {
+      any note in result {
+        note.degree == degree_of_wire(shoot.tip().wire) + degree
+          and note.start == reaches_fork(shoot, motif) + step * shoot.heading().slope.ticks_per_step
+      }
+    }
+  }
+
   var notes = List<Note>()
   for step in 0..motif.steps.size {
     if note_at(shoot, motif, step) is some(note) { notes.push(note) }
@@ -55,6 +66,9 @@ pub fn score(tree: Tree, motif: Motif) -> List<Note> {
 }
 
 pub fn loop_ticks(tree: Tree, motif: Motif) -> Int {
+  // The pulse gets to every tip before the loop ends.
+  claim every shoot in tree.shoots { reaches_tip(shoot, motif) < result }
+
   (tree.shoots.map(shoot => reaches_tip(shoot, motif)).max() else 0) + ticks_of_breath
 }
 

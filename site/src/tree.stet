@@ -107,20 +107,23 @@ pub fn Tree.prune(edit self, base: Shoot) {
     @shoots == (old @shoots).filter(shoot => not shoot.is_in_branch(base))
   }
 
-  claim if succeeds and (old @shoots).has(base) {
-    any from in @shoots {
-      base.is_child_of(from)
-        and @cuts
-          == (old @cuts).filter(cut => not cut.from.is_in_branch(base))
-            + [Cut { from, heading: base.heading() }]
-    }
-  }
+  claim if succeeds and (old @shoots).has(base) { records_cut(self, old self, base) }
 
   if base.is_trunk() { fail Refusal.keeps_trunk }
   @shoots = @shoots.filter(shoot => not shoot.is_in_branch(base))
   @cuts = @cuts.filter(cut => not cut.from.is_in_branch(base))
   if @shoots.first_where(shoot => base.is_child_of(shoot)) is some(from) {
     @cuts.push(Cut { from, heading: base.heading() })
+  }
+}
+
+// The cut at `base` comes after the earlier ones, apart from those that went with its branch.
+pub spec fn records_cut(after: Tree, before: Tree, base: Shoot) -> Bool {
+  any from in after.shoots {
+    base.is_child_of(from)
+      and after.cuts
+        == before.cuts.filter(cut => not cut.from.is_in_branch(base))
+          + [Cut { from, heading: base.heading() }]
   }
 }
 
@@ -135,21 +138,24 @@ pub fn Tree.forget_cuts(edit self) { @cuts.clear() }
 // Bends a shoot to another heading. What grows from it moves along, and keeps its own headings. So
 // do the cuts that were made from any of that wood.
 pub fn Tree.tie(edit self, base: Shoot, heading: Heading) {
-  claim succeeds == fit_on_wall((old @shoots).map(shoot => shoot.after_tie(base, heading)))
+  claim succeeds == old @fits_tie(base, heading)
   claim if fails { identical(self, old self) }
-  claim if succeeds {
-    @shoots == (old @shoots).map(shoot => shoot.after_tie(base, heading))
-  }
-
-  claim if succeeds {
-    @cuts == (old @cuts).map(cut => Cut { ..cut, from: cut.from.after_tie(base, heading) })
-  }
+  claim if succeeds { is_after_tie(self, old self, base, heading) }
 
   moved = @shoots.map(shoot => shoot.after_tie(base, heading))
   if not moved.all(shoot => shoot.tip().is_on_wall()) { fail Refusal.off_the_wall }
   if share_a_peg(moved) { fail Refusal.peg_taken }
   @shoots = moved
   @cuts = @cuts.map(cut => Cut { ..cut, from: cut.from.after_tie(base, heading) })
+}
+
+pub spec fn Tree.fits_tie(self, base: Shoot, heading: Heading) -> Bool {
+  fit_on_wall(@shoots.map(shoot => shoot.after_tie(base, heading)))
+}
+
+pub spec fn is_after_tie(after: Tree, before: Tree, base: Shoot, heading: Heading) -> Bool {
+  after.shoots == before.shoots.map(shoot => shoot.after_tie(base, heading))
+    and after.cuts == before.cuts.map(cut => Cut { ..cut, from: cut.from.after_tie(base, heading) })
 }
 
 fn Shoot.after_tie(self, base: Shoot, heading: Heading) -> Shoot {
