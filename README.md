@@ -6,8 +6,8 @@ slope. The page synthesizes all of its own sound.
 
 - **Play** sends the sap up the tree, loop after loop.
 - **Let a season pass** grows the dotted shoots, one for each unit of vigor.
-- **Drag a shoot** to tie it to another peg, or **choose one** and prune it. Pointing at the shears
-  shows what would go, and which buds would wake.
+- **Drag a shoot** to tie it to another peg, or **choose one** and prune it. Pointing at the shears, or
+  tabbing to Prune, shows what would go and which buds would wake.
 - Change the motif, the scale and the tempo beside the wall. The **Nursery** has trained trees, and
   **Share** gives a link or a WAV file. Your tree is kept in the browser, and Undo takes back a change.
 
@@ -40,15 +40,18 @@ has been measured by tests but not judged by ear.
   a reload or a link.
 
 **A branch never sounds before the pulse reaches its fork.**
-- Proved: the page's cues are the score's notes and the pears' bells, with none missing and nothing
-  added. Every shoot on the tree has some, and nothing else does. Each starts while the pulse is on
-  its shoot, and after every cue of the wood that carries it. A shoot's notes in the score start only
-  after that wood's have ended, though a sound may ring on.
-- Proved: the start that's worked out for a note is never before it's due, by the speaker's last
-  matching of its two clocks. A late note that's kept still starts before one that's due a step later.
+- Proved: a shoot's phrase has each note of the motif once, and the loop lasts until the pulse has
+  reached every tip. The page's cues are the score's notes and the pears' bells, with none missing and
+  nothing added. Every shoot on the tree has some, and nothing else does. Each starts while the pulse
+  is on its shoot, and after every cue of the wood that carries it. A shoot's notes in the score start
+  only after that wood's have ended, though a sound may ring on.
+- Proved: the start that's worked out for a note is never before it's due, by the speaker's latest
+  reading of its two clocks. A late note that's kept still starts before one that's due a step later,
+  if the clocks haven't been matched again in between.
 - Only tested: the pulse's exact times and the notes' pitches, against hand-worked cases and a slow
-  model. So is all that lies between the cues and the ear: that each is handed over once and on time,
-  and what's heard after a stall or when the audio's clock drifts, starts late or stops.
+  model, and that the score is made of whole phrases. So is all that lies between the cues and the
+  ear: that each is handed over once and on time, and what's heard after a stall or when the audio's
+  clock drifts, starts late or stops.
 
 **Pruning silences only that branch and what grows from it.**
 - Proved: a branch is just the wood that leads down, peg by peg, to its base. Any shoot but the trunk
@@ -63,22 +66,37 @@ has been measured by tests but not judged by ear.
 grows from one on the tree, and that each has an id of its own and ends at a peg of its own on the
 wall. A tie changes one heading, and is refused exactly when the result wouldn't fit.
 
-The proofs are about calls that return, and don't rule out a panic. The one about the shears also
-assumes that the page's vars behave as Stet's experimental model says. The drawings, the gestures,
-saving, links, blossom and the synthesizer are only tested.
+The proofs are about calls that return, and don't rule out a panic. Those about the shears also
+assume that the page's vars behave as Stet's experimental model says. The drawings, the gestures,
+saving, links, blossom and the synthesizer are only tested. So is the step from a season, a tie or a
+cut that's been worked out to the tree that the page shows.
 
 The page tests listen through a fake speaker. test/sound.py listens to the real one: it runs the built
-site in Chromium, steps the page's clock by hand, and has the audio engine render in step with it. It
-taps each note before the echo. No test covers the delay of a real sound card.
+site from a folder in Chromium, steps the page's clock by hand, and has the audio engine render in
+step with it. It taps each note before the echo. No test covers the delay of a real sound card.
 
 ## What you hear
 
 - A cut, Stop or a change fades the ringing notes to a hundredth in about 0.1 s, and those that
   haven't begun never do. The garden's echo of what was already played takes up to 2.4 s to die.
-- The sound is matched to the picture whenever the two have drifted 50 ms apart.
+- The sound is matched to the picture whenever it's found ahead, or 50 ms behind. (If the audio's
+  clock moves in jumps of over 25 ms, that's two jumps behind.) As the match settles, the rhythm may
+  shift by one jump in all.
 - After the page stalls, a note that's over half a tick late is dropped, and the rest are on time.
-- If the audio is slow to start or is interrupted, the pulse goes on without it. As each note is handed
-  to the speaker, those still waiting that have become over 150 ms late are dropped.
+- If the audio is slow to start or is interrupted, the pulse goes on without it. Every 40 ms, the
+  waiting notes that have become over 150 ms late are dropped.
+
+## What's kept
+
+- Your tree is saved at every change, and other tabs follow it. Undo doesn't outlast a reload or
+  another tab's change. A browser that's killed may lose its latest saves, up to a minute of them.
+- A tree from a link, or from "Hear a grown tree first", is only a visitor. It's saved once you
+  change it, and Undo takes that back.
+- Before such a tree or one from the Nursery takes the place of yours, yours is set aside in the
+  Nursery, unless it's a bare seedling or one of the Nursery's own. Nothing is ever removed from there.
+- If the save can't be read, the page says so and starts a seedling. The first change copies the old
+  text to the key `pear-tree.unread`.
+- A link opens in any year up to a billion. One that's cut short may still describe a smaller tree.
 
 ## What a cut wakes
 
@@ -105,7 +123,6 @@ taps each note before the echo. No test covers the delay of a real sound card.
   and starts the next. A cut lets the loop go on, so that you hear the one voice drop out.
 - A tie carries the whole branch along. The trunk can be tied but not cut. Slanting shoots may cross.
 - Shaded shoots play more softly, so a cut above them is heard at once as well as next year.
-- A tree from a link replaces your saved one only when you change it. Undo doesn't outlast a reload.
 
 ## The code
 
@@ -116,7 +133,7 @@ It's all in site/src, apart from the speaker's test in test/.
 | The rules, with no vars or views | wall, tree, growth, fruit, motif, tuning, score, garden, label, forms |
 | What the claims mean, which never runs | branching, competing, waking, room, hearing |
 | The sound | performance, timing, synth, studio, speaker, player, recording, wave_file |
-| The state | gardener, preview, commands |
+| The state | gardener, shelf, preview, commands |
 | The picture | stage, geometry, limbs, scenery, pear_tree, sap, handles, navigation, wording |
 | The rest of the page | app, controls, roll, shoot_card, music_cards, nursery, sharing, help, welcome |
 
