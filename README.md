@@ -8,6 +8,7 @@ slope. The page synthesizes all of its own sound.
 - **Let a season pass** grows the dotted shoots, one for each unit of vigor.
 - **Drag a shoot** to tie it to another peg, or **choose one** and prune it. Pointing at the shears, or
   tabbing to Prune, shows what would go and which buds would wake.
+- **Play its life** plays one loop of each year, and the row of years starts it from any of them.
 - Change the motif, the scale and the tempo beside the wall. The **Nursery** has trained trees, and
   **Share** gives a link or a WAV file. Your tree is kept in the browser, and Undo takes back a change.
 
@@ -86,6 +87,24 @@ step with it. It taps each note before the echo. No test covers the delay of a r
 - If the audio is slow to start or is interrupted, the pulse goes on without it. Every 40 ms, the
   waiting notes that have become over 150 ms late are dropped.
 
+## The tree's life
+
+- When a season passes, the tree is remembered as it was left, after that year's ties and cuts. The
+  life is those years and today's tree, the latest 20 in all. A past year never changes, and undoing
+  a season brings back even a year that it pushed out.
+- Play its life replaces any loop. It plays one loop of each year, oldest first, each starting just
+  as the last ends, and then stops. Every year has today's motif, variety and tempo, and its own light
+  and pears. Listening saves nothing, and adds no step to Undo.
+- The row of years marks the one that's playing. It's one stop for Tab: the arrow keys, Home and End
+  move along it, and Enter or Space starts the life from there.
+- The wall, the figures and the roll change to each year as its pulse leaves the ground. The first
+  year shows at once, a fifth of a second before its pulse. Meanwhile no dotted shoots show, and no
+  shoot can be chosen, tied or cut. One that was chosen is let go.
+- Stop ends it, and today's tree returns. So does a season, Undo, Redo, planting, a change of music or
+  another tab's change, each of which acts on today's tree. No loop starts afterward.
+- Share offers the whole life as one WAV, which runs on until the last echo has died. A life with over
+  ten minutes of music gives no file, and the page says why.
+
 ## What's kept
 
 - Your tree is saved at every change, and other tabs follow it. Undo doesn't outlast a reload or
@@ -96,7 +115,14 @@ step with it. It taps each note before the echo. No test covers the delay of a r
   Nursery, unless it's a bare seedling or one of the Nursery's own. Nothing is ever removed from there.
 - If the save can't be read, the page says so and starts a seedling. The first change copies the old
   text to the key `pear-tree.unread`.
-- A link opens in any year up to a billion. One that's cut short may still describe a smaller tree.
+- Saves, links and set-aside trees hold the whole life. Every shoot's leaves and blossom keep their
+  places, after a reload and from year to year.
+- Older ones still open. They and the Nursery's trained trees get a life from their shoots' ages: each
+  earlier year has the shoots that had grown by then, on wood that had too, as they're tied on opening.
+- A link opens in any year up to a billion. A tree grown from a seedling, with up to five ties or cuts
+  a year, has one of under 2,000 characters.
+- A link that's cut short anywhere is refused, though an older one may still open as a smaller tree.
+  So is a link with more shoots and cuts than the wall has pegs.
 
 ## What a cut wakes
 
@@ -109,8 +135,10 @@ step with it. It taps each note before the echo. No test covers the delay of a r
 - The year's cuts are served first, earliest first, while the vigor lasts. None waits for another
   year. The units that are left are shared by light and position, and may put a cut shoot back.
 - A cut moves with its shoot in a tie, and is forgotten if that shoot is itself cut away.
-- The dotted shoots and a cut's preview show the woken buds. Undo takes back a cut's waking, and a
-  reload or a link keeps it. A save or a link that lists no cuts opens with none waiting.
+- The dotted shoots and a cut's preview show the woken buds, which are gold and solid where the rest
+  are green and hollow. The shears keep clear of them.
+- Undo takes back a cut's waking, and a reload or a link keeps it. A save or a link that lists no cuts
+  opens with none waiting.
 
 ## What the brief left open
 
