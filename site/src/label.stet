@@ -1,15 +1,20 @@
 // A garden as one line of text, for links and for saving, such as
-// "2.comice.andante.0x12.u-0u2-0L2".
+// "life.2.comice.andante.0x12.yu0L0.end". With a word at each end, no part of it can pass for a
+// label.
 //
-// Its parts are the year, the variety, the tempo, the motif with x for a rest, and the shoots. The
-// trunk is just its heading's letter. Each other shoot is its parent's place in the list, its
-// letter, and the year in which it grew.
+// Between those are the year, the variety, the tempo, the motif with x for a rest, and the tree, as
+// a y and its changes from a seedling.
 //
 // If any cuts are waiting for the season, they're a sixth part, such as ".0r-1u". Each is the place
 // of the shoot that it was made from, and the letter of the one that it took.
+//
+// An older label, such as "2.comice.andante.0x12.u-0u2-0L2", has neither word, and lists its
+// shoots. The trunk is just its heading's letter. Each other shoot is its parent's place in the
+// list, its letter, and the year in which it grew.
+import ./changes
 import ./garden { Garden, Tempo }
 import ./motif { Degree, Motif }
-import ./tree { Cut, Shoot, Tree }
+import ./tree { Cut, Tree }
 import ./tuning { Variety }
 import ./wall { Heading, peg_count }
 
@@ -18,17 +23,16 @@ import ./wall { Heading, peg_count }
 const last_linked_year = 1_000_000_000
 const last_year = 2 * last_linked_year
 
+const opening = "life."
+const ending = ".end"
+
 pub fn write(garden: Garden) -> Text {
   steps = garden.motif.steps.map(step => if step is some(degree) { "{degree}" } else { "x" })
-  shoots = garden.tree.shoots.map(shoot => write_shoot(shoot, garden.tree))
+  shoots = changes.write(Tree(), garden.tree, garden.year)
   cuts = garden.tree.cuts.map(cut => write_cut(cut, garden.tree))
-  "{garden.year}.{garden.variety.name}.{garden.tempo.name}.{steps.join("")}.{shoots.join("-")}"
+  "{opening}{garden.year}.{garden.variety.name}.{garden.tempo.name}.{steps.join("")}.y{shoots}"
     + (if cuts.is_empty() { "" } else { ".{cuts.join("-")}" })
-}
-
-fn write_shoot(shoot: Shoot, tree: Tree) -> Text {
-  parent = tree.shoots.find_where(it => shoot.is_child_of(it)) else return shoot.heading().letter
-  "{parent}{shoot.heading().letter}{shoot.born}"
+    + ending
 }
 
 fn write_cut(cut: Cut, tree: Tree) -> Text {
@@ -36,14 +40,21 @@ fn write_cut(cut: Cut, tree: Tree) -> Text {
   "{from}{cut.heading.letter}"
 }
 
-// The tree is grown again shoot by shoot, so no text can describe one that breaks its rules.
+// Only a tree's own methods can make one, so no text can describe one that breaks its rules.
 pub fn read(text: Str) -> Garden? {
-  parts = text.split('.').list()
+  rest = text.strip_prefix(opening)
+  parts =
+    (if rest is some(inner) { try inner.strip_suffix(ending) } else { text }).split('.').list()
   [year_text, variety, tempo, steps, shoots, ..] = parts else return none
   year = try year_text.parse_digits(10)
   if not 1 <= year <= last_year { return none }
   if parts.size > 6 { return none }
-  tree = try read_tree(shoots, year)
+  tree = if rest is none {
+    try read_older_tree(shoots, year)
+  } else {
+    try changes.read(Tree(), try shoots.strip_prefix("y"), year)
+  }
+
   Garden {
     tree: if parts.get(5) is some(cuts) { try with_cuts(tree, cuts) } else { tree },
     year,
@@ -51,6 +62,11 @@ pub fn read(text: Str) -> Garden? {
     variety: try Variety.from_name(variety),
     tempo: try Tempo.from_name(tempo),
   }
+}
+
+// The label as it would be written today. This is none for an older one that can't be read.
+pub fn renewed(text: Str) -> Text? {
+  if text.starts_with(opening) { text } else { read(text).map(write) }
 }
 
 pub fn read_link(text: Str) -> Garden? {
@@ -67,7 +83,7 @@ fn read_motif(text: Str) -> Motif? {
   Motif.from(steps)
 }
 
-fn read_tree(text: Str, year: Int) -> Tree? {
+fn read_older_tree(text: Str, year: Int) -> Tree? {
   words = text.split('-').list()
   [letter] = (try words.first()).bytes else return none
   var tree = Tree()

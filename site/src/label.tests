@@ -21,11 +21,14 @@ test "a garden reads back as it was written" (
 ) {
   var garden = Garden { motif, variety, tempo }
   for act in acts { garden = after(garden, act) }
-  again = read(write(garden)) else panic("it couldn't be read")
-  expect Garden { ..again, tree: garden.tree } == garden
-  expect again.tree.shoots.map(it => (it.route, it.born))
-    == garden.tree.shoots.map(it => (it.route, it.born))
-  expect cut_words(again.tree) == cut_words(garden.tree)
+  expect read(write(garden)) == garden
+}
+
+test "a label that's cut short anywhere is refused" (acts: List<Act>, variety: Variety) {
+  var garden = Garden { variety }
+  for act in acts { garden = after(garden, act) }
+  text = write(garden)
+  for size in 0..text.size { expect read(text[..size]) is none }
 }
 
 fn open_in_year(year: Int) -> Garden? { read_link("{year}.comice.andante.0312.u") }
@@ -59,7 +62,10 @@ test "a label has a part for cuts only while some are waiting" {
   (older, newer) = ("3.bosc.allegro.0x12.r-0u2-0L2", "3.bosc.allegro.0x12.r-0u2-0L2.1l-0R")
   expect [older, newer].map(text => read(text).map(garden => cut_words(garden.tree)))
     == [some(""), some("ru/l r/R")]
-  expect [older, newer].all(text => read(text).map(write) == text)
+  expect [older, newer].map(renewed) == [
+    some("life.3.bosc.allegro.0x12.ytr0u0a1L0a1.end"),
+    some("life.3.bosc.allegro.0x12.ytr0u0a1L0a1.1l-0R.end"),
+  ]
 }
 
 test "a cut that couldn't have been made is refused" {
@@ -89,7 +95,43 @@ test "a tree that couldn't have grown is refused" {
   expect read("2.comice.andante.0312.{shoots}") is none
 }
 
-test "so is a bad year, variety or motif" {
+test "so is one whose changes make no sense" {
+  expect read("life.2.comice.andante.0312.yu0a1p3l0.end")?.tree.shoots.size == 3
+  changed = each(
+    "x0",
+    "x1",
+    "tL0",
+    "tu1",
+    "tx0",
+    "u1",
+    "u0u0",
+    "L0R1",
+    "u",
+    "0",
+    "uu0",
+    "é0",
+    "u0é",
+    "a1",
+    "p1",
+    "u0a2",
+    "u0m1",
+    "u0l0m1",
+    "u0p1u1m2",
+    "u0p132",
+    "u0p131l0",
+    "u0p9223372036854775807",
+    "u0".repeat(67),
+  )
+  expect read("life.2.comice.andante.0312.y{changed}.end") is none
+}
+
+test "a tree with the highest id that a label allows still reads back after more seasons" {
+  var garden = read("life.2.comice.andante.0312.yu0p131.end") else panic("it couldn't be read")
+  for _ in 0..3 { garden = after(garden, :season) }
+  expect garden.year == 5 and read(write(garden)) == garden
+}
+
+test "a label is refused for a bad year, variety or motif" {
   expect read(each("", "0.comice.andante.031.u", "9223372036854775807.comice.andante.031.u"))
     is none
   expect read(each("1.quince.andante.031.u", "1.comice.andante.036.u", "1.comice.andante.xxx.u"))
@@ -97,7 +139,8 @@ test "so is a bad year, variety or motif" {
 }
 
 test "no damage to a label causes a panic" (position: u8, inserted: Text) {
-  whole = "3.bosc.allegro.0x12.r-0u2-0L2-1l3" + each("", ".1r-0R")
+  older = "3.bosc.allegro.0x12.r-0u2-0L2-1l3" + each("", ".1r-0R")
+  whole = each(older, renewed(older) else "")
   at = Int(position) % whole.size
   damaged = read(whole[..at] + inserted + whole[at + 1..])
   expect damaged is none or read(write(damaged else Garden {})) == damaged

@@ -68,3 +68,14 @@ test "two tabs set their trees aside in the same place" {
   expect second.texts(css(".set-aside small"))
     == ["1 shoot, Comice, Adagio", "1 shoot, Comice, Allegro", "4 shoots, Comice, Adagio"]
 }
+
+test "a tree that an older page set aside is still listed once, after it's planted and replaced" {
+  tab = open_tab("/")
+  tab.store(:local, "pear-tree-set-aside", `{"labels":["3.bosc.allegro.0x12.u-0L2"]}`)
+  tab.reload()
+  for button in ["Nursery", "Plant the Tree of year 3", "Nursery", "Plant the Fan", "Nursery"] {
+    tab.click(button)
+  }
+
+  expect tab.texts(css(".set-aside small")) == ["2 shoots, Bosc, Allegro"]
+}

@@ -11,7 +11,7 @@ import ./speaker { Speaker }
 with test_tabs, Speaker = Listener {}
 
 // It's in its first year, so the page still offers a grown tree to hear.
-const friends_tree = "1.bosc.allegro.0x12.r"
+const friends_tree = "life.1.bosc.allegro.0x12.ytr0.end"
 
 type Step = link | hear | start_over | season | undo | redo | reload
 type Steps = List<Step> where it.size <= 6

@@ -17,7 +17,8 @@ pub live gardens = @saved.value.labels.filter_map(text => label.read(text))
 pub fn set_aside(garden: Garden) -> Bool {
   text = label.write(garden)
   if is_stock(text) { return true }
-  @saved.set(Shelf { labels: [text] + @saved.value.labels.filter(other => other != text) })
+  others = @saved.value.labels.filter(other => label.renewed(other) != text)
+  @saved.set(Shelf { labels: [text] + others })
   not @saved.has_failed
 }
 

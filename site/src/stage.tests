@@ -2,6 +2,7 @@
 import test_tabs { css, open_tab, wait }
 import ./listener { Listener }
 import ./speaker { Speaker }
+import ./visitor { after_seasons, choose, foliage, leader, shared_link }
 
 with test_tabs, Speaker = Listener {}
 
@@ -32,4 +33,15 @@ test "the trunk's leaves turn bluer as the tree shades them" {
   expect (tab.attribute(first_leaf, "fill") else "").starts_with("hsl(90 ")
   tab.click("Let a season pass")
   expect (tab.attribute(first_leaf, "fill") else "").starts_with("hsl(117 ")
+}
+
+test "a pruned tree's leaves and blossom keep their places after a reload, and in a link" {
+  tab = after_seasons(3)
+  choose(tab, leader)
+  tab.click(css(".prune"))
+  before = foliage(tab)
+  expect before.size == 10 * 4 + 3
+  expect foliage(open_tab(shared_link(tab), browser: "friend")) == before
+  tab.reload()
+  expect foliage(tab) == before
 }

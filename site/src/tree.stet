@@ -56,6 +56,21 @@ pub fn Tree.new() -> Tree {
   Tree { shoots: [Shoot { id: 0, route: [:up], born: 1 }] }
 }
 
+// The tree that has just these shoots, or none if they don't make one. They have to be in an order
+// that they could have sprouted in.
+pub fn Tree.of(shoots: [Shoot]) -> Tree? {
+  claim if result is some(tree) { tree.shoots == shoots and tree.cuts.is_empty() }
+
+  if shoots.is_empty() or share_a_peg(shoots) { return none }
+  for i, shoot in shoots {
+    if shoot.is_trunk() != (i == 0) or not shoot.tip().is_on_wall() { return none }
+    if shoot.id < 0 or shoots[..i].any(it => it.id >= shoot.id) { return none }
+    if i > 0 and not shoots[..i].any(it => shoot.is_child_of(it)) { return none }
+  }
+
+  Tree { shoots }
+}
+
 pub fn Tree.shoot(self, id: Int) -> Shoot? {
   claim every shoot in @shoots { (result == shoot) == (shoot.id == id) }
   claim if result is some(found) { @shoots.has(found) }

@@ -22,3 +22,28 @@ pub fn forecast_pegs(tab: BrowserTab) -> List<Text> {
     transform.cut('(').1?.cut(')').0 else ""
   })
 }
+
+// The address of the link that Share offers.
+pub fn shared_link(tab: BrowserTab) -> Text {
+  tab.click("Share")
+  query = tab.value("Link").cut('?').1 else panic("a link has a query")
+  tab.click("Done")
+  "/?{query}"
+}
+
+// Where each leaf and each blossom is drawn, shoot by shoot.
+pub fn foliage(tab: BrowserTab) -> List<Text> {
+  var places = List<Text>()
+  for group in 1..=tab.count(css(".sprouting")) {
+    within = ".sprouting:nth-child({group} of .sprouting)"
+    for leaf in 1..=tab.count(css("{within} .leaf")) {
+      places.push(tab.attribute(css("{within} .leaf:nth-child({leaf})"), "style") else "")
+    }
+
+    if tab.count(css("{within} .blossom")) > 0 {
+      places.push(tab.attribute(css("{within} .blossom"), "style") else "")
+    }
+  }
+
+  places
+}
