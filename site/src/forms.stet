@@ -1,5 +1,6 @@
 // Trees that are already trained, to listen to and to go on from.
 import ./garden { Garden, Tempo }
+import ./life { past_from_ages }
 import ./motif { Motif }
 import ./tree { Tree }
 import ./tuning { Variety }
@@ -41,7 +42,8 @@ pub fn Form.garden(self) -> Garden {
     year = max(year, route.size + 1)
   }
 
-  Garden { tree, year, motif: tune(self), variety: @variety, tempo: @tempo }
+  past = past_from_ages(tree, year)
+  Garden { tree, year, past, motif: tune(self), variety: @variety, tempo: @tempo }
 }
 
 test "every form has a voice for each of its tips, and room to go on growing" (form: Form) {

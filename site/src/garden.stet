@@ -1,4 +1,4 @@
-// All that a gardener has made: the tree, its age and its music.
+// All that a gardener has made: the tree, its age, its past and its music.
 import ./growth
 import ./motif { Motif, first_motif }
 import ./room { has_room_for }
@@ -12,9 +12,14 @@ pub table Tempo | label: Str | tick_ms: F64 {
   allegro       | "Allegro"  | 90.0
 }
 
+// How many years a life has at most, counting today.
+pub const most_years = 20
+
 pub data Garden {
   tree: Tree = Tree(),
   year: Int = 1,
+  // The tree as it was left in each of the years just before this one, oldest first.
+  past: List<Frozen<Tree>> = [],
   motif: Motif = first_motif,
   variety: Variety = :comice,
   tempo: Tempo = :andante,
@@ -32,10 +37,22 @@ pub fn Garden.after_season(self) -> Garden? {
   claim (result is none) == not has_room_for(growth.vigor(@year), @tree)
   claim if result is some(next) {
     next.tree == growth.grown(@tree, @year)
-      and identical(next, Garden { ..self, tree: next.tree, year: next.year })
+      and identical(next, Garden { ..self, tree: next.tree, year: next.year, past: next.past })
   }
 
-  Garden { ..self, tree: try growth.grown(@tree, @year), year: @year + 1 }
+  // The tree is remembered as it was left. The other years stay as they were, while there's room.
+  claim if result is some(next) {
+    kept = min(@past.size, 18)
+    next.past.size == kept + 1
+      and next.past[..kept] == @past[@past.size - kept..]
+      and next.past[kept].shoots == @tree.shoots
+  }
+
+  tree = try growth.grown(@tree, @year)
+  var left = copy @tree
+  left.forget_cuts()
+  past = @past[max(@past.size - (most_years - 2), 0)..] + [Frozen.of(left)]
+  Garden { ..self, tree, year: @year + 1, past }
 }
 
 pub fn Garden.after_tie(self, shoot: Shoot, heading: Heading) -> Garden {

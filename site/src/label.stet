@@ -1,9 +1,10 @@
 // A garden as one line of text, for links and for saving, such as
-// "life.2.comice.andante.0x12.yu0L0.end". With a word at each end, no part of it can pass for a
-// label.
+// "life.2.comice.andante.0x12.yyu0L0.end". It has a word at each end, so that no part of it can
+// pass for a label.
 //
-// Between those are the year, the variety, the tempo, the motif with x for a rest, and the tree, as
-// a y and its changes from a seedling.
+// Between those are the year, the variety, the tempo, the motif with x for a rest, and the life.
+// That has a y for each year, oldest first, and then the tree's changes since the year before. The
+// first year's are from a seedling.
 //
 // If any cuts are waiting for the season, they're a sixth part, such as ".0r-1u". Each is the place
 // of the shoot that it was made from, and the letter of the one that it took.
@@ -12,7 +13,8 @@
 // shoots. The trunk is just its heading's letter. Each other shoot is its parent's place in the
 // list, its letter, and the year in which it grew.
 import ./changes
-import ./garden { Garden, Tempo }
+import ./garden { Garden, Tempo, most_years }
+import ./life { past_from_ages }
 import ./motif { Degree, Motif }
 import ./tree { Cut, Tree }
 import ./tuning { Variety }
@@ -28,11 +30,21 @@ const ending = ".end"
 
 pub fn write(garden: Garden) -> Text {
   steps = garden.motif.steps.map(step => if step is some(degree) { "{degree}" } else { "x" })
-  shoots = changes.write(Tree(), garden.tree, garden.year)
+  life = write_life(garden)
   cuts = garden.tree.cuts.map(cut => write_cut(cut, garden.tree))
-  "{opening}{garden.year}.{garden.variety.name}.{garden.tempo.name}.{steps.join("")}.y{shoots}"
+  "{opening}{garden.year}.{garden.variety.name}.{garden.tempo.name}.{steps.join("")}.{life}"
     + (if cuts.is_empty() { "" } else { ".{cuts.join("-")}" })
     + ending
+}
+
+fn write_life(garden: Garden) -> Text {
+  var text = "", before = Frozen.of(Tree())
+  for i, tree in garden.past {
+    text.add("y{changes.write(before.value, tree.value, garden.year - garden.past.size + i)}")
+    before = tree
+  }
+
+  "{text}y{changes.write(before.value, garden.tree, garden.year)}"
 }
 
 fn write_cut(cut: Cut, tree: Tree) -> Text {
@@ -45,19 +57,15 @@ pub fn read(text: Str) -> Garden? {
   rest = text.strip_prefix(opening)
   parts =
     (if rest is some(inner) { try inner.strip_suffix(ending) } else { text }).split('.').list()
-  [year_text, variety, tempo, steps, shoots, ..] = parts else return none
+  [year_text, variety, tempo, steps, life, ..] = parts else return none
   year = try year_text.parse_digits(10)
   if not 1 <= year <= last_year { return none }
   if parts.size > 6 { return none }
-  tree = if rest is none {
-    try read_older_tree(shoots, year)
-  } else {
-    try changes.read(Tree(), try shoots.strip_prefix("y"), year)
-  }
-
+  (past, tree) = try if rest is none { read_older_life(life, year) } else { read_life(life, year) }
   Garden {
     tree: if parts.get(5) is some(cuts) { try with_cuts(tree, cuts) } else { tree },
     year,
+    past,
     motif: try read_motif(steps),
     variety: try Variety.from_name(variety),
     tempo: try Tempo.from_name(tempo),
@@ -83,7 +91,21 @@ fn read_motif(text: Str) -> Motif? {
   Motif.from(steps)
 }
 
-fn read_older_tree(text: Str, year: Int) -> Tree? {
+// The past, and today's tree.
+fn read_life(text: Str, year: Int) -> (List<Frozen<Tree>>, Tree)? {
+  years = (try text.strip_prefix("y")).split('y').list()
+  if years.size > min(year, most_years) { return none }
+  var past = List<Frozen<Tree>>(), tree = Tree()
+  for i, changed in years {
+    next = try changes.read(tree, changed, year - (years.size - 1 - i))
+    if i > 0 { past.push(Frozen.of(tree)) }
+    tree = next
+  }
+
+  (past, tree)
+}
+
+fn read_older_life(text: Str, year: Int) -> (List<Frozen<Tree>>, Tree)? {
   words = text.split('-').list()
   [letter] = (try words.first()).bytes else return none
   var tree = Tree()
@@ -97,7 +119,7 @@ fn read_older_tree(text: Str, year: Int) -> Tree? {
     tree.sprout(parent, heading, born) catch _ { return none }
   }
 
-  tree
+  (past_from_ages(tree, year), tree)
 }
 
 fn with_cuts(take tree: Tree, text: Str) -> Tree? {

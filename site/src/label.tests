@@ -1,17 +1,7 @@
-import ./sketches { cut_words, words }
-
-type Act = season | tie(u8, Heading) | cut(u8)
-
-fn after(garden: Garden, act: Act) -> Garden {
-  shoots = garden.tree.shoots
-  match act {
-    :season => garden.after_season() else garden
-    :tie(pick, heading) => garden.after_tie(shoots[Int(pick) % shoots.size], heading) catch _ {
-      garden
-    }
-    :cut(pick) => garden.after_cut(shoots[Int(pick) % shoots.size]) catch _ { garden }
-  }
-}
+import random
+import ./forms { Form }
+import ./sketches { Act, after, cut_words, words }
+import ./tree { Shoot }
 
 test "a garden reads back as it was written" (
   acts: List<Act>,
@@ -22,6 +12,66 @@ test "a garden reads back as it was written" (
   var garden = Garden { motif, variety, tempo }
   for act in acts { garden = after(garden, act) }
   expect read(write(garden)) == garden
+}
+
+test "so does each trained tree" (form: Form) { expect read(write(form.garden())) == form.garden() }
+
+// Each year it makes five changes, and cuts only as much as it must, so that the wall stays full.
+fn tended_hard(take garden: Garden, years: Int, seed: u64) -> Garden {
+  var luck = random.new(seed)
+  for _ in 0..years {
+    var made = 0
+    for _ in 0..400 {
+      if made == 5 { break }
+      pick = u8(luck.below(garden.tree.shoots.size))
+      is_full = garden.tree.shoots.size > 60
+      next =
+        after(garden, if is_full { :cut(pick) } else { :tie(pick, Heading.all[luck.below(5)]) })
+      if next != garden { made += 1 }
+      garden = next
+    }
+
+    garden = after(garden, :season)
+  }
+
+  garden
+}
+
+test "a tree with five ties or cuts a year has a short label, which reads back" {
+  set_time_limit(120s)
+  var garden = Garden { motif: Motif { steps: [0, 1, 2, 3, 4, 5] } }
+  for decade in 0..12 {
+    garden = tended_hard(garden, 10, u64(decade))
+    expect write(garden).size < 1200 and read(write(garden)) == garden
+  }
+
+  expect garden.year > 100
+}
+
+// A year's changes take 36 letters at most. The rest is longest when the first year has a full wall
+// of old shoots, with ids that are far apart.
+test "so has one that has been tended for a million years" {
+  set_time_limit(120s)
+  var young = Garden {}
+  for _ in 0..12 { young = after(young, :season) }
+  shoots = young.tree.shoots.map(it => Shoot { ..it, id: it.id * 80_000 })
+  tree = Tree.of(shoots) else panic("it's the same tree")
+  garden = tended_hard(Garden { tree, year: 1_000_000 }, 19, 1)
+  expect garden.past.size == 19 and write(garden).size < 1900 and read(write(garden)) == garden
+}
+
+test "a label can't have more years than the tree has lived, or more than 20" {
+  for (year, most) in [(3, 3), (20, 20), (21, 20)] {
+    expect read("life.{year}.bosc.allegro.0x12.{"y".repeat(most)}.end")?.past.size == most - 1
+    expect read("life.{year}.bosc.allegro.0x12.{"y".repeat(most + 1)}.end") is none
+  }
+
+  expect read("life.3.bosc.allegro.0x12..end") is none
+}
+
+test "a new shoot can't pass for one that was cut in the same year" {
+  expect read("life.3.bosc.allegro.0x12.yyu0yx1l0.end") is not none
+  expect read("life.3.bosc.allegro.0x12.yyu0yx1l0m1.end") is none
 }
 
 test "a label that's cut short anywhere is refused" (acts: List<Act>, variety: Variety) {
@@ -63,8 +113,8 @@ test "a label has a part for cuts only while some are waiting" {
   expect [older, newer].map(text => read(text).map(garden => cut_words(garden.tree)))
     == [some(""), some("ru/l r/R")]
   expect [older, newer].map(renewed) == [
-    some("life.3.bosc.allegro.0x12.ytr0u0a1L0a1.end"),
-    some("life.3.bosc.allegro.0x12.ytr0u0a1L0a1.1l-0R.end"),
+    some("life.3.bosc.allegro.0x12.ytr0yu0L0y.end"),
+    some("life.3.bosc.allegro.0x12.ytr0yu0L0y.1l-0R.end"),
   ]
 }
 

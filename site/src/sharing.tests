@@ -58,7 +58,7 @@ test "opening a link leaves the page at its own address, and the next link start
   tab = open_tab("/pear.html?tree=3.bosc.allegro.0x12.u-0L1")
   expect tab.address() == "/pear.html"
   tab.click("Share")
-  expect tab.value("Link") == "https://page.test/pear.html?tree=life.3.bosc.allegro.0x12.yL0a2.end"
+  expect tab.value("Link") == "https://page.test/pear.html?tree=life.3.bosc.allegro.0x12.yL0yy.end"
 }
 
 test "a link's tree isn't saved by Undo and Redo, or by a change that's taken back" {

@@ -1,5 +1,6 @@
 // A short way for tests to write a tree. A route is a word with a letter for each shoot: L and R
 // are level, l and r are slanting, and u is upright.
+import ./garden { Garden }
 import ./tree { Shoot, Tree }
 import ./wall { Heading }
 
@@ -39,4 +40,18 @@ pub fn scramble(choices: [(u8, Heading)]) -> Tree {
 // The year's cuts, each as its shoot's word and the letter of the one that it took.
 pub fn cut_words(tree: Tree) -> Text {
   tree.cuts.map(cut => "{word(cut.from)}/{cut.heading.letter}").join(" ")
+}
+
+pub type Act = season | tie(u8, Heading) | cut(u8)
+
+// An act that's refused changes nothing.
+pub fn after(garden: Garden, act: Act) -> Garden {
+  shoots = garden.tree.shoots
+  match act {
+    :season => garden.after_season() else garden
+    :tie(pick, heading) => garden.after_tie(shoots[Int(pick) % shoots.size], heading) catch _ {
+      garden
+    }
+    :cut(pick) => garden.after_cut(shoots[Int(pick) % shoots.size]) catch _ { garden }
+  }
 }
