@@ -1,5 +1,6 @@
 // The tree's life: the years that are remembered, and then today.
 import ./garden { Garden, most_years }
+import ./score { loop_ticks }
 import ./tree { Shoot, Tree }
 
 pub fn first_year(garden: Garden) -> Int { garden.year - garden.past.size }
@@ -40,4 +41,43 @@ pub fn past_from_ages(tree: Tree, year: Int) -> List<Frozen<Tree>> {
 // The year by which a shoot had grown, and all of the wood that carries it had too.
 fn latest_year_below(shoot: Shoot, tree: Tree) -> Int {
   tree.shoots.filter(it => shoot.is_in_branch(it)).map(it => it.born).max() else shoot.born
+}
+
+// One year's loop, in a performance of the life. Its pulse leaves the ground at the tick `start`.
+pub data Movement { garden: Garden, start: Int, end: Int }
+
+// The life from one of its years on, played as one piece.
+pub fn movements(garden: Garden, from: Int) -> List<Movement> {
+  require first_year(garden) <= from <= garden.year
+  claim result.size == garden.year - from + 1
+  claim every i, movement in result {
+    movement.garden == years(garden)[from - first_year(garden) + i]
+  }
+
+  claim follow_on(result)
+
+  var found = List<Movement>(), start = 0
+  for then in years(garden)[from - first_year(garden)..] {
+    end = start + loop_ticks(then.tree, then.motif)
+    found.push(Movement { garden: then, start, end })
+    start = end
+  }
+
+  found
+}
+
+// Each is one loop long, and starts just as the last ends.
+spec fn follow_on(piece: [Movement]) -> Bool {
+  every i, movement in piece {
+    movement.start == (if i == 0 { 0 } else { piece[i - 1].end })
+      and movement.end == movement.start + loop_ticks(movement.garden.tree, movement.garden.motif)
+  }
+}
+
+// The place of the latest movement whose pulse has left the ground, or else of the first.
+pub fn place_at(piece: [Movement], tick: Int) -> Size {
+  claim result == 0 or result < piece.size and piece[result].start <= tick
+  claim every later in result + 1..piece.size { tick < piece[later].start }
+
+  piece.find_last_where(movement => movement.start <= tick) else 0
 }

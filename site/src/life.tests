@@ -1,5 +1,7 @@
 import ./forms { Form }
 import ./label
+import ./motif { Motif }
+import ./performance { cues }
 import ./sketches { Act, after, named, words }
 import ./wall { Heading }
 
@@ -96,4 +98,48 @@ test "however a tree is opened, tended and reloaded, its life is what a diary wo
     expect years(garden).map(it => (it.year, wood(it.tree.shoots)))
       == diary[max(diary.size - 19, 0)..] + [(garden.year, wood(garden.tree.shoots))]
   }
+}
+
+// When each year starts, and then when the last ends, in milliseconds.
+fn times(garden: Garden, from: Int) -> List<Int> {
+  piece = movements(garden, from)
+  ticks = piece.map(it => it.start) + [piece[piece.size - 1].end]
+  ticks.map(tick => (garden.seconds(tick) * 1000.0).round().to_int_clamped())
+}
+
+fn length(garden: Garden) -> Int? { times(garden, first_year(garden)).last() }
+
+fn note_count(garden: Garden) -> Int { years(garden).sum(it => cues(it).size) }
+
+fn bells(garden: Garden) -> List<Int> {
+  years(garden).map(it => cues(it).count(cue => cue.tone.timbre == :bell))
+}
+
+test "each year starts just as the last ends, from any year and with today's music" {
+  garden = aged(Garden {}, 3)
+  expect times(garden, 1) == [0, 1750, 5000, 9750, 16000] and note_count(garden) == 104
+  expect times(garden, 3) == [0, 4750, 11000]
+  quick = Garden { ..garden, tempo: :allegro, motif: Motif { steps: [0, 3, 1] } }
+  expect times(quick, 1) == [0, 1080, 2970, 5670, 9180] and note_count(quick) == 78
+}
+
+test "a cut or a tie changes the piece from its own year on, and each year has its own pears" {
+  expect length(with_leader_cut_in_year_4()) == 23750
+  expect note_count(with_leader_cut_in_year_4()) == 152
+  expect times(with_arm_tied_in_year_3(), 1) == [0, 1750, 5000, 10250, 17000, 25250]
+  expect bells(with_arm_tied_in_year_3()) == [0, 0, 0, 1, 0]
+}
+
+test "a life from ages is played like any other" {
+  espalier = Form.espalier.garden()
+  expect length(espalier) == 52250 and bells(espalier) == [0, 0, 0, 0, 0, 0, 8]
+  expect length(opened("5.bosc.allegro.0x12.u-0u4-1u2")) == 9180
+  bare = opened("30.comice.andante.0312.u")
+  expect length(bare) == 35000 and length(aged(bare, 1)) == 38000
+  expect length(opened("30.comice.adagio.012345.u-0L1-1L1-2L1-3L1-4L1-5u1-6R1-7R1")) == 673200
+}
+
+test "a year's turn comes as its pulse leaves the ground" {
+  piece = movements(aged(Garden {}, 2), 1)
+  expect [-2, 0, 13, 14, 39, 40, 99].map(tick => place_at(piece, tick)) == [0, 0, 0, 1, 1, 2, 2]
 }
