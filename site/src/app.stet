@@ -17,6 +17,7 @@ import ./shoot_card { ShootCard }
 import ./speaker { BrowserSpeaker, Speaker }
 import ./stage { Stage }
 import ./player
+import ./years { Years }
 
 const config = site.Config { base: "./" }
 
@@ -24,7 +25,7 @@ with Speaker = BrowserSpeaker {}
 
 // Only a cut hushes single shoots, and only the player starts a note.
 claim never uses Speaker.hush except [gardener.prune]
-claim never uses Speaker.play except [player.play_loop, player.try_note]
+claim never uses Speaker.play except [player.hand_over, player.try_note]
 
 view Page() {
   <div class="page dark" on.keydown={commands.press(event)}>
@@ -36,6 +37,7 @@ view Page() {
     <main>
       <Stage/>
       <Controls/>
+      <Years/>
       <Roll/>
     </main>
     <aside>
@@ -49,11 +51,11 @@ view Page() {
 }
 
 view Figures() {
-  live tree = gardener.garden.tree
-  live pears = pear_count(gardener.garden)
+  live tree = player.shown.tree
+  live pears = pear_count(player.shown)
 
   <ul class="figures">
-    <li>"Year {gardener.garden.year}"</li>
+    <li>"Year {player.shown.year}"</li>
     <li>{@tree.shoots.size.with_noun("shoot", "shoots")}</li>
     <li>{voice_count(@tree).with_noun("voice", "voices")}</li>
     if @pears > 0 { <li>{@pears.with_noun("pear", "pears")}</li> }

@@ -24,7 +24,9 @@ pub view Controls() {
       </span>
     </button>
     <p class="advice" role="status">
-      if @is_full {
+      if player.is_playing_life {
+        "This is the tree's life, a loop for each year. Stop brings back today's tree, to tend."
+      } else if @is_full {
         "The wall has no room for {@units} more shoots. Prune a branch to make some."
       } else if gardener.garden.year == 1 and not player.is_playing {
         "One shoot, one short motif. Press Play, with your sound on, to send sap up the tree."

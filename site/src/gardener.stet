@@ -5,6 +5,7 @@ import extra/undo
 import widgets/toasts
 import ./garden { Garden }
 import ./label
+import ./player
 import ./shelf
 import ./speaker { Speaker }
 import ./tree { Refusal, Shoot }
@@ -24,7 +25,7 @@ data Plot { shown: Garden, own: Garden }
 var plot = plot_of(saved_garden())
 pub live garden = @plot.shown
 
-// Counts the changes that are made between loops. Each ends the loop that's playing.
+// Counts the changes that are made between loops. Each ends the loop or the life that's playing.
 pub var revision = 0
 
 var history = undo.History<Plot>.new(max_steps: 200)
@@ -63,12 +64,17 @@ fn take_up_saved() {
   after_jump()
 }
 
-pub fn choose(id: Int?) { @chosen_id = id }
+// Only the chosen shoot can be tied or cut, and none is chosen while the life plays.
+tested claim if player.is_playing_life { @chosen is none }
+
+pub fn choose(id: Int?) {
+  if not player.is_playing_life { @chosen_id = id }
+}
 
 pub fn change_to(garden: Garden) {
   if garden == @garden { return }
   keep(garden)
-  @revision += 1
+  end_loop()
 }
 
 // Makes a tree the gardener's own, as a step that Undo takes back. Unless it was made from their
@@ -90,7 +96,7 @@ pub fn visit(garden: Garden) {
 }
 
 pub fn plant(garden: Garden) {
-  if @plot == plot_of(garden) { return }
+  if @plot == plot_of(garden) { return player.stop_life() }
   keep(garden, is_planted: true)
   after_jump()
 }
@@ -142,6 +148,11 @@ pub fn step_forward() {
 // In another tree, the chosen id may belong to a different shoot.
 fn after_jump() {
   @chosen_id = none
+  end_loop()
+}
+
+fn end_loop() {
+  player.stop_life()
   @revision += 1
 }
 

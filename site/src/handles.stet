@@ -3,6 +3,7 @@ import ./gardener
 import ./geometry { height, point_of, point_under, width }
 import ./limbs { Limb, heading_toward }
 import ./navigation { shoot_after }
+import ./player
 import ./preview
 import ./tree { Shoot }
 import ./wall { Heading }
@@ -16,7 +17,7 @@ data Drag { pointer: Int, shoot: Shoot, start_x: F64, start_y: F64, has_moved: B
 var drag: Drag? = none
 
 fn grab(shoot: Shoot, event: PointerEvent) {
-  if event.button != 0 or @drag is not none { return }
+  if event.button != 0 or @drag is not none or player.is_playing_life { return }
   preview.cancel()
   gardener.choose(shoot.id)
   @drag = Drag { pointer: event.id, shoot, start_x: event.client_x, start_y: event.client_y }
@@ -71,6 +72,7 @@ pub view Handles(limbs: [Limb]) {
   <svg
     id="tree"
     class.dragging={@drag?.has_moved == true}
+    class.resting={player.is_playing_life}
     viewBox="0 0 {width} {height}"
     preserveAspectRatio="xMidYMax meet"
     role="listbox"

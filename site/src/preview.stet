@@ -2,6 +2,7 @@
 // gesture ends.
 import ./garden { Garden }
 import ./gardener
+import ./player
 import ./tree { Shoot }
 import ./wall { Heading }
 
@@ -23,11 +24,16 @@ live outcome: Garden? = outcome_of(@move)
 pub live shown = if @move is some(:tie(_)) and @outcome is some(tied) {
   tied
 } else {
-  gardener.garden
+  player.shown
 }
 
 pub live doomed: Shoot? = if @move == :cut { gardener.chosen } else { none }
-pub live forecast = @outcome?.forecast() else gardener.forecast
+
+pub live forecast: List<Shoot> = if player.is_playing_life {
+  []
+} else {
+  @outcome?.forecast() else gardener.forecast
+}
 
 fn outcome_of(move: Move?) -> Garden? {
   shoot = try gardener.chosen

@@ -10,7 +10,7 @@ import ./wall { Slope, wire_count }
 const highest_degree = degree_of_wire(wire_count) + top_degree
 
 pub view Roll() {
-  live garden = gardener.garden
+  live garden = player.shown
   live ticks = loop_ticks(@garden.tree, @garden.motif)
   live notes = score(@garden.tree, @garden.motif)
 

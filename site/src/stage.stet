@@ -1,9 +1,9 @@
 // The picture of the garden. It's in layers, so that what moves doesn't repaint what's still.
-import ./gardener
 import ./geometry { height, width }
 import ./handles { Handles }
 import ./limbs { limbs_of }
 import ./pear_tree { Forecast, PearTree }
+import ./player
 import ./preview
 import ./sap { Sap }
 import ./scenery { Grass, Scenery }
@@ -13,7 +13,7 @@ pub view Stage() {
   live limbs = limbs_of(preview.shown.tree)
 
   // Wood that's being bent is out of its place in the loop, so it shows no sap.
-  live still_limbs = @limbs.filter(limb => gardener.garden.tree.shoots.has(limb.shoot))
+  live still_limbs = @limbs.filter(limb => player.shown.tree.shoots.has(limb.shoot))
 
   <div class="stage">
     <Layer aria-hidden="true"><Scenery/></Layer>
