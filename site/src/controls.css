@@ -21,7 +21,7 @@
 .advice { flex: 1 1 18rem; margin: 0; color: var(--muted-foreground); line-height: 1.35; }
 
 @media (max-width: 52rem) {
-  .controls { gap: 0.5rem; padding-inline: 0.75rem; }
+  .controls { gap: 0.5rem; padding: 0.6rem 0.75rem 0.4rem; }
   .controls button { flex: 1 1 auto; padding-inline: 0.6rem; }
   .play { min-width: 5.5rem; }
   .advice { flex-basis: 100%; min-height: 2.7em; font-size: 0.9rem; }

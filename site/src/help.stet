@@ -4,6 +4,7 @@ import widgets/dialog
 import widgets/shortcuts
 import ./commands
 import ./fruit { light_to_ripen }
+import ./garden { most_years }
 
 pub view HelpButton() {
   var is_open = false
@@ -53,6 +54,11 @@ view Lessons() {
     "Cuts are served first, earliest first, while the vigor lasts, and none waits for another year. "
     "The units that are left are shared as usual, and may put a cut shoot back. A cut moves with its "
     "shoot in a tie, and is forgotten if that shoot is cut away."
+  </p>
+  <p>
+    <strong>"Its life. "</strong>
+    "Each year is remembered as you left it, up to {most_years} with today. Play its life gives a "
+    "loop of each, in today's music, and the row of years starts it from any of them."
   </p>
   <p>
     <strong>"Pears. "</strong>

@@ -8,7 +8,9 @@ import ./performance { Tone }
 import ./score { loop_ticks }
 import ./sketches { Act, after }
 import ./speaker { Speaker, now_ms }
-import ./visitor { after_seasons, card_title, choose, figures, leader, left_arm }
+import ./visitor {
+  after_seasons, card_title, choose, figures, foliage, leader, left_arm, shared_link,
+}
 
 with test_tabs, Speaker = Listener {}
 
@@ -215,4 +217,142 @@ test "each year has just the notes that Play gave its tree, whatever was done la
 
 fn in_order(notes: [(F64, Tone)]) -> List<(F64, Tone)> {
   notes.sorted_by(((at, tone)) => (at.to_int_clamped(), tone.shoot, Int(tone.timbre)))
+}
+
+fn row(tab: BrowserTab) -> List<Text> { tab.texts(css("#years button")) }
+fn marked(tab: BrowserTab) -> List<Text> { tab.texts(css("#years [aria-current=true]")) }
+
+test "the row marks the year that's playing, and starts the life from any year" {
+  tab = after_seasons(3)
+  tab.set_frame_rate(4)
+  expect row(tab) == ["1", "2", "3", "4"] and marked(tab).is_empty()
+  begin(tab)
+  wait(3s)
+  expect marked(tab) == ["2"]
+  begin(tab, button: "Play from year 3")
+  expect marked(tab) == ["3"]
+  wait(10990ms)
+  expect marked(tab) == ["4"]
+  wait(20ms)
+  expect marked(tab).is_empty() and tab.is_visible("Play")
+  expect pulses() == [0, 4750] and Speaker.heard.size == 32 + 52
+}
+
+test "the year that's playing can be started again" {
+  tab = after_seasons(1)
+  begin(tab, button: "Play from year 2")
+  wait(900ms)
+  tab.click("Play from year 2")
+  wait(1200ms)
+  expect pulses() == [0, 1100] and part(Speaker.heard, 1)[0].0 == 2100
+}
+
+test "the row is one stop for Tab, and the keys move along it" {
+  tab = after_seasons(3)
+  tab.focus("Play its life")
+  for (key, year) in [("tab", 1), ("left", 4), ("home", 1), ("end", 4), ("left", 3)] {
+    tab.press(key)
+    expect tab.is_focused("Play from year {year}") and marked(tab).is_empty()
+  }
+
+  tab.press(each("enter", "space"))
+  expect marked(tab) == ["3"]
+  tab.press("shift+tab")
+  expect tab.is_focused("Play its life")
+  tab.press("tab")
+  expect tab.is_focused("Play from year 3")
+}
+
+test "Undo brings back a year that a season pushed out" {
+  tab = open_tab("/?tree=30.comice.andante.0312.u")
+  expect row(tab) == List.filled_by(20, i => "{11 + i}")
+  tab.click("Let a season pass")
+  expect row(tab) == List.filled_by(20, i => "{12 + i}")
+  tab.click("Undo")
+  expect row(tab) == List.filled_by(20, i => "{11 + i}")
+}
+
+fn with_leader_cut_in_year_4() -> BrowserTab {
+  tab = after_seasons(3)
+  choose(tab, leader)
+  tab.click(css(".prune"))
+  tab.click("Let a season pass")
+  tab
+}
+
+// How many shoots the wall shows in each year.
+fn sizes(tab: BrowserTab) -> List<Int> {
+  row(tab).map(year => {
+    tab.click("Play from year {year}")
+    tab.count(css(".wood"))
+  })
+}
+
+test "a shoot that was cut is seen and heard only in its own years, until Undo" {
+  tab = with_leader_cut_in_year_4()
+  tab.set_frame_rate(1)
+  expect sizes(tab) == [1, 4, 8, 10, 15]
+  begin(tab)
+  wait(24s)
+  expect part(Speaker.heard, 1).chunks(4).map(it => it[0].0) == [2750, 6000]
+  expect Speaker.heard.size == 152
+  for _ in 0..2 { tab.click("Undo") }
+  expect sizes(tab) == [1, 4, 8, 13]
+}
+
+type Detour = reload | link | nursery
+
+test "a reload, a link or the nursery gives back the same life" {
+  var tab = with_leader_cut_in_year_4()
+  link = shared_link(tab)
+  match each(Detour.reload, Detour.link, Detour.nursery) {
+    :reload => tab.reload()
+    :link => tab = open_tab(link, browser: "friend")
+    :nursery => {
+      for button in ["Nursery", "Plant the Fan"] { tab.click(button) }
+      tab.reload()
+      for button in ["Nursery", "Plant the Tree of year 5"] { tab.click(button) }
+    }
+  }
+
+  expect sizes(tab) == [1, 4, 8, 10, 15] and shared_link(tab) == link
+}
+
+test "its link is refused with any number of characters gone from the end" {
+  set_time_limit(120s)
+  link = shared_link(with_leader_cut_in_year_4())
+  friend = open_tab("/", browser: "friend")
+  for size in "/?tree=".size..link.size {
+    friend.visit(link[..size])
+    expect friend.has_text(css(".toast"), "cut short") and row(friend) == ["1"]
+  }
+}
+
+test "a shoot's leaves keep their places from year to year, after a reload too" {
+  tab = with_leader_cut_in_year_4()
+  tab.reload()
+  var earlier = List<Text>()
+  for year in 1..=5 {
+    tab.click("Play from year {year}")
+    leaves = foliage(tab).filter(place => place.contains("scale"))
+
+    // The leader and the shoot above it go in year 4.
+    expect earlier.count(leaf => not leaves.has(leaf)) == if year == 4 { 8 } else { 0 }
+    expect leaves.size == 4 * tab.count(css(".wood"))
+    earlier = leaves
+  }
+}
+
+test "on a phone the wall and Prune share the screen, and the year that's playing stays in sight" {
+  tab = open_tab("/?tree={each(30, 1_000_000_000)}.comice.allegro.031.u-0u2")
+  tab.resize(390, 800)
+  choose(tab, leader)
+  prune = tab.bounding_box(css(".prune"))
+  expect tab.bounding_box(css("#tree")).y >= 0.0 and prune.y + prune.height <= 800.0
+  expect not tab.overflows_horizontally(css("html"))
+  tab.set_frame_rate(2)
+  begin(tab)
+  wait(20s)
+  mark = tab.bounding_box(css("#years [aria-current=true]"))
+  expect tab.bounding_box(css("#years")).x <= mark.x and mark.x + mark.width <= 390.0
 }
