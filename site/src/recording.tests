@@ -1,13 +1,14 @@
 // These listen to what the browser's own audio engine makes of the tree.
-import test_tabs { BrowserTab, becomes_true, open_tab }
-import ./visitor { after_seasons }
+import test_tabs { BrowserTab, becomes_true, css, open_tab, wait }
+import ./label
+import ./visitor { after_seasons, choose, leader }
 
 with test_tabs
 
 // The left channel of the recording, from -1 to 1.
-fn recorded(tab: BrowserTab) -> List<F64> {
+fn recorded(tab: BrowserTab, what: Str = "one loop") -> List<F64> {
   tab.click("Share")
-  tab.click("Download one loop as sound")
+  tab.click("Download {what} as sound")
   expect becomes_true(30s, () => not tab.downloads().is_empty())
   bytes = tab.downloads()[0].body
   List.filled_by((bytes.size - 44) / 4, i => F64(i16.wrap(bytes.le16(44 + 4 * i) else 0)) / 32767.0)
@@ -38,4 +39,68 @@ test "a full wall is loud enough, and doesn't clip" {
   set_time_limit(120s)
   peak = recorded(after_seasons(13)).map(sample => sample.abs()).max() else 0.0
   expect 0.3 < peak < 0.99
+}
+
+fn peak_of(wave: [F64]) -> F64 { wave.map(sample => sample.abs()).max() else 0.0 }
+
+test "the recording of a life has each year at its own time, and then the echo" {
+  set_time_limit(120s)
+  tab = after_seasons(3)
+  choose(tab, leader)
+  for button in ["Prune 3 shoots", "Let a season pass"] { tab.click(button) }
+  wave = recorded(tab, what: "its life")
+  expect wave.size == (23_750 + 2_575) * 32
+  for year in [0, 1750, 5000, 9750, 16000] {
+    for (hertz, start) in [(220.0, year + 250), (164.8, year + 500), (185.0, year + 750)] {
+      expect strength(wave, hertz, start + 20) > 2.0 * strength(wave, hertz, start - 220)
+    }
+  }
+
+  expect peak_of(wave[23_750 * 32..]) > 0.001 and peak_of(wave) < 0.99
+}
+
+test "a life's recording is just the recordings of its years' loops, laid end to end" {
+  set_time_limit(120s)
+  var expected = List<F64>()
+  for (year, start_ms) in [(1, 0), (2, 1080), (3, 3240)] {
+    link = if year == 1 { "1.bosc.allegro.031.u" } else { "{year}.bosc.allegro.031.u-0L2" }
+    one_loop = recorded(open_tab("/?tree={link}", browser: "year {year}"))
+    expected.grow_by(start_ms * 32 + one_loop.size - expected.size, 0.0)
+    for i, sample in one_loop { expected[start_ms * 32 + i] += sample }
+  }
+
+  wave = recorded(open_tab("/?tree=3.bosc.allegro.031.u-0L2"), what: "its life")
+  for i, sample in expected { expect wave[i].is_near(sample, 0.001) }
+}
+
+test "a bell that rings past the end of a life dies away, and so does its echo" {
+  set_time_limit(120s)
+  wave = recorded(open_tab("/?tree=3.bosc.allegro.xx1.u-0L1"), what: "its life")
+
+  // Each loop takes 2160 ms, and the bell rings for 2600 from 1260 into the last.
+  expect wave.size == (2 * 2160 + 1260 + 2600 + 2500) * 32
+  expect peak_of(wave[wave.size - 50 * 32..]) == 0.0
+}
+
+const long_life = "30.comice.adagio.012345.u-0L1-1L1-2L1-3L1-4L1-5u1-6R1-7R1"
+
+test "a life of over ten minutes gives a message and no file, but can be played and gives a loop" {
+  set_time_limit(120s)
+  tab = open_tab("/?tree={long_life}")
+  for button in ["Play its life", "Stop", "Share", "Download its life as sound"] {
+    tab.click(button)
+  }
+
+  wait(1s)
+  expect tab.has_text(css(".toasts"), "over ten minutes") and tab.downloads().is_empty()
+  tab.click("Done")
+  expect recorded(tab).size == (33_660 + 2_500) * 32
+}
+
+test "a life of just ten minutes isn't too long" {
+  // Each of these 20 loops takes 240 ticks, until the last shoot is tied less steeply.
+  text = "30.comice.andante.012345.u-0L1-1L1-2L1-3L1-4L1-5r1-6R1-7R1-8R1-9u1"
+  garden = label.read(text) else panic("it couldn't be read")
+  expect loop_seconds(garden) == 30.0 and not is_too_long(garden)
+  expect is_too_long(garden.after_tie(garden.tree.shoots[10], :up_right))
 }

@@ -30,13 +30,26 @@ task open_link {
 action download() {
   skip if running
 
-  file = await recording.record(copy gardener.garden) catch _ {
-    toasts.show("This browser couldn't record the tree.", kind: :error)
+  Files.download(await recording.record(copy gardener.garden) catch _ { return report_failure() })
+}
+
+action download_life() {
+  skip if running
+
+  garden = copy gardener.garden
+  if recording.is_too_long(garden) {
+    toasts.show(
+      "Its life is over ten minutes long, which is too much for one file. A quicker tempo or a shorter motif would shorten it.",
+      kind: :warning,
+      duration: 8s,
+    )
     return
   }
 
-  Files.download(file)
+  Files.download(await recording.record_life(garden) catch _ { return report_failure() })
 }
+
+fn report_failure() { toasts.show("This browser couldn't record the tree.", kind: :error) }
 
 pub view ShareButton() {
   var is_open = false
@@ -51,6 +64,9 @@ pub view ShareButton() {
       <footer>
         <button aria-busy={download.running} on.click={download()}>
           <Icon name={icons.download}/>"Download one loop as sound"
+        </button>
+        <button aria-busy={download_life.running} on.click={download_life()}>
+          <Icon name={icons.download}/>"Download its life as sound"
         </button>
         <button on.click={@is_open = false}>"Done"</button>
       </footer>
@@ -75,7 +91,7 @@ view Link() {
     }
   }
 
-  <p>"The link holds the whole tree and its motif, for a friend to hear and go on pruning."</p>
+  <p>"The link holds the whole tree, its life and its motif, for a friend to hear and go on pruning."</p>
   <div class="input">
     <input aria-label="Link" readonly value={@link}/>
     <button on.click={copy_link()}>"Copy"</button>
