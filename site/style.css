@@ -7,6 +7,7 @@
   --radius: 10px;
   --sap: #ffd77a;
   --bud: #c4ec8a;
+  --woken: #ffb938;
   --cut: #ff8f7a;
 }
 

@@ -99,3 +99,8 @@ pub fn Garden.forecast(self) -> List<Shoot> {
   next = @after_season() else return []
   next.tree.shoots[@tree.shoots.size..]
 }
+
+// Those of the forecast's shoots that the year's cuts would wake.
+pub fn Garden.woken(self) -> List<Shoot> {
+  growth.after_waking(@tree, @year).shoots[@tree.shoots.size..]
+}

@@ -36,6 +36,7 @@ pub live can_undo = @history.can_undo()
 pub live can_redo = @history.can_redo()
 
 pub live forecast = @garden.forecast()
+pub live woken = @garden.woken()
 
 fn plot_of(own: Garden) -> Plot { Plot { shown: own, own } }
 

@@ -140,25 +140,12 @@ fn woken_bud(tree: Tree, cut: Cut, year: Int) -> Bud? {
   choices.max_by(bud => (bud.parent.route.size, pull(tree, bud, year)))
 }
 
-// The tree after the season that ends `year`. The year's cuts each wake a bud, earliest first, and
-// then each unit that's left goes in turn to the strongest bud. If the wall runs out of room first
-// there's no such tree, since no vigor may be left over.
-pub fn grown(tree: Tree, year: Int) -> Tree? {
-  claim (result is none) == not has_room_for(vigor(year), tree)
-  claim if result is some(after) {
-    after.shoots.size == tree.shoots.size + vigor(year)
-      and after.shoots[..tree.shoots.size] == tree.shoots
-      and every i in tree.shoots.size..after.shoots.size { after.shoots[i].born == year + 1 }
-  }
-
-  // The cuts are served before anything else grows, and none waits for another year. Each unit
-  // that they leave goes to the strongest bud.
-  claim if result is some(after) {
-    after.cuts.is_empty() and any size in tree.shoots.size..=after.shoots.size {
-      serves_cuts(tree, vigor(year), tree.cuts.size, after.shoots[..size])
-        and shares_the_rest(size, after.shoots)
-    }
-  }
+// The tree partway through the season that ends `year`, when its cuts have been served.
+pub fn after_waking(tree: Tree, year: Int) -> Tree {
+  claim tree.shoots.size <= result.shoots.size <= tree.shoots.size + vigor(year)
+  claim result.shoots[..tree.shoots.size] == tree.shoots
+  claim every i in tree.shoots.size..result.shoots.size { result.shoots[i].born == year + 1 }
+  claim serves_cuts(tree, vigor(year), tree.cuts.size, result.shoots)
 
   var growing = copy tree, units = vigor(year)
   for turn, cut in tree.cuts {
@@ -184,6 +171,31 @@ pub fn grown(tree: Tree, year: Int) -> Tree? {
     units -= 1
   }
 
+  growing
+}
+
+// The tree after the season that ends `year`. The year's cuts each wake a bud, earliest first, and
+// then each unit that's left goes in turn to the strongest bud. If the wall runs out of room first
+// there's no such tree, since no vigor may be left over.
+pub fn grown(tree: Tree, year: Int) -> Tree? {
+  claim (result is none) == not has_room_for(vigor(year), tree)
+  claim if result is some(after) {
+    after.shoots.size == tree.shoots.size + vigor(year)
+      and after.shoots[..tree.shoots.size] == tree.shoots
+      and every i in tree.shoots.size..after.shoots.size { after.shoots[i].born == year + 1 }
+  }
+
+  // The cuts are served before anything else grows, and none waits for another year. Each unit
+  // that they leave goes to the strongest bud.
+  claim if result is some(after) {
+    after.cuts.is_empty() and any size in tree.shoots.size..=after.shoots.size {
+      serves_cuts(tree, vigor(year), tree.cuts.size, after.shoots[..size])
+        and shares_the_rest(size, after.shoots)
+    }
+  }
+
+  var growing = after_waking(tree, year)
+  units = vigor(year) - (growing.shoots.size - tree.shoots.size)
   spec served = growing.shoots
   for spent in 0..units {
     invariant growing.shoots.size == served.size + spent and growing.shoots[..served.size] == served

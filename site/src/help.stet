@@ -48,7 +48,8 @@ view Lessons() {
     <strong>"Waking. "</strong>
     "Next season, each cut sends one unit of vigor to a bud on the shoot that it was made from, or "
     "else on the nearest shoot on the way down that has a bud with a free peg. A bud that would put "
-    "back a shoot cut this year doesn't count. If no bud counts, the cut wakes nothing."
+    "back a shoot cut this year doesn't count. If no bud counts, the cut wakes nothing. "
+    "Among the dotted shoots, a woken bud is solid gold."
   </p>
   <p>
     "Cuts are served first, earliest first, while the vigor lasts, and none waits for another year. "

@@ -36,6 +36,10 @@
 
 .forecast .bud { fill: #c4ec8a40; stroke: var(--bud); stroke-width: 1.5; }
 
+/* A woken bud is solid and heavier too, for those who can't tell gold from green. */
+.woken .stem { stroke: var(--woken); stroke-opacity: 1; stroke-width: 4.5; }
+.woken .bud { fill: var(--woken); stroke: var(--woken); stroke-width: 5; stroke-linejoin: round; }
+
 @media (prefers-reduced-motion: reduce) {
   .sprouting, .blossom, .pear { animation: none; }
   .wood, .sheen {

@@ -121,10 +121,10 @@ view Pear(at: Point, variety: Variety, seed: Int) {
 }
 
 // A dotted line for each shoot that the coming season would grow, with a bud at its end.
-pub view Forecast(shoots: [Shoot]) {
+pub view Forecast(shoots: [Shoot], woken: [Shoot]) {
   for shoot in shoots key shoot.route {
     curve = curve_of(shoot)
-    <g class="forecast">
+    <g class="forecast" class.woken={woken.has(shoot)}>
       <path class="stem" d={curve.path()}/>
       <path
         class="bud"

@@ -35,6 +35,8 @@ pub live forecast: List<Shoot> = if player.is_playing_life {
   @outcome?.forecast() else gardener.forecast
 }
 
+pub live woken = @outcome?.woken() else gardener.woken
+
 fn outcome_of(move: Move?) -> Garden? {
   shoot = try gardener.chosen
   match try move {

@@ -142,3 +142,28 @@ test "the help gives the rule and its limits" {
   phrases = ["each cut sends one unit", "wakes nothing", "while the vigor lasts", "is forgotten"]
   expect phrases.all(phrase => tab.has_text(css(".help"), phrase))
 }
+
+// Whether each dotted shoot is drawn as woken.
+fn woken(tab: BrowserTab) -> List<Bool> {
+  List.filled_by(tab.count(css(".forecast")), i => tab.count(css(".woken:nth-child({i + 1})")) == 1)
+}
+
+test "just the woken buds are marked, in a cut's preview and after it" {
+  tab = after_seasons(4)
+  expect woken(tab) == [false, false, false, false, false]
+  prune(tab, "Upright shoot on D5, middle")
+  expect woken(tab) == [true, false, false, false, false]
+  choose(tab, right_arm)
+  tab.hover(css(".shears"))
+  expect woken(tab) == [true, true, false, false, false]
+  tab.click(css(".shears"))
+  expect woken(tab) == [true, true, false, false, false]
+  tab.click("Let a season pass")
+  expect woken(tab) == [false, false, false, false, false]
+}
+
+test "a cut that wakes nothing marks no bud" {
+  tab = after_seasons(1)
+  for name in [leader, left_arm, right_arm] { prune(tab, name) }
+  expect woken(tab) == [true, true, false, false]
+}
