@@ -5,6 +5,7 @@ import ./limbs { Limb, heading_toward }
 import ./navigation { shoot_after }
 import ./player
 import ./preview
+import ./shears { cut_mark, shears_place, shears_radius }
 import ./tree { Shoot }
 import ./wall { Heading }
 import ./wording { name_of }
@@ -133,11 +134,12 @@ view Rings(shoot: Shoot) {
   }
 }
 
-// These go on the shoot's lower side, and clear of it, so that a double click can't cut it.
+// These keep clear of the woken buds both before the cut and after it, so that they stay still as
+// the pointer comes and goes.
 view Shears(limb: Limb) {
-  live across = limb.curve.direction_at(0.5).sideways()
-  live mark = limb.curve.at(0.16)
-  live place = @mark + @across * (if @across.y < -0.3 { -46.0 } else { 46.0 })
+  live woken_after = gardener.garden.after_cut(limb.shoot).woken() catch _ { [] }
+  live mark = cut_mark(limb.curve)
+  live place = shears_place(limb.curve, gardener.woken + @woken_after)
 
   <path
     class="cut-mark"
@@ -154,7 +156,7 @@ view Shears(limb: Limb) {
       gardener.prune()
     }
   >
-    <circle r="20"/>
+    <circle r={shears_radius}/>
     <path d="M -4 -4 L 9 9 M -4 4 L 9 -9 M -3 -6.5 a 3.4 3.4 0 1 0 0 0.1 M -3 6.5 a 3.4 3.4 0 1 0 0 0.1"/>
   </g>
 }

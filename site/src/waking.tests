@@ -167,3 +167,13 @@ test "a cut that wakes nothing marks no bud" {
   for name in [leader, left_arm, right_arm] { prune(tab, name) }
   expect woken(tab) == [true, true, false, false]
 }
+
+test "the shears keep clear of the bud that the leader's cut wakes, and stay still under the pointer" {
+  tab = after_seasons(each(1..=6))
+  choose(tab, leader)
+  before = tab.attribute(css(".shears"), "transform")
+  tab.hover(css(".shears"))
+  expect tab.attribute(css(".shears"), "transform") == before
+  (shears, stem) = (tab.bounding_box(css(".shears")), tab.bounding_box(css(".woken")))
+  expect shears.x + shears.width < stem.x or stem.x + stem.width < shears.x
+}

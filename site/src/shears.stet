@@ -1,0 +1,31 @@
+// Where the shears are drawn beside the chosen shoot.
+import ./geometry { Curve, Point }
+import ./limbs { curve_of }
+import ./tree { Shoot }
+
+pub const shears_radius = 20.0
+
+// They're this far to one side of the shoot, so that a double click can't cut it.
+const offset = 46.0
+
+// From their middle to that of a woken stem or bud, this leaves some wall showing.
+const clearance = shears_radius + 10.0
+
+// The point on the wood at which it's cut.
+pub fn cut_mark(curve: Curve) -> Point { curve.at(0.16) }
+
+// They go on the shoot's lower side. If they would hide one of the `woken` there, they go on its
+// other side, or else farther back or along.
+pub fn shears_place(curve: Curve, woken: [Shoot]) -> Point {
+  along = curve.direction_at(0.5)
+  below = along.sideways() * (if along.sideways().y < -0.3 { -offset } else { offset })
+  places = [0.0, -55.0, 55.0].flat_map(
+    shift => [below, -below].map(side => cut_mark(curve) + side + along * shift)
+  )
+  stems = woken.flat_map(shoot => List.filled_by(21, i => curve_of(shoot).at(F64(i) / 20.0)))
+  places.max_by(place => min(distance(place, stems), clearance)) else panic("there are six places")
+}
+
+fn distance(place: Point, points: [Point]) -> F64 {
+  points.map(point => (point - place).length()).min() else clearance
+}

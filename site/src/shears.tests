@@ -1,0 +1,27 @@
+import ./garden { Garden }
+import ./sketches { Act, after }
+
+fn gap(place: Point, curve: Curve, from: F64 = 0.0) -> F64 {
+  List.filled_by(101, i => (curve.at(from + (1.0 - from) * F64(i) / 100.0) - place).length()).min()
+    else 0.0
+}
+
+type Age = Int where 1 <= it <= 8
+type Acts = List<Act> where it.size <= 8
+
+test "the shears hide no woken bud, and are off the shoot that they would cut" (
+  age: Age,
+  acts: Acts,
+) {
+  set_time_limit(120s)
+  var garden = Garden {}
+  for act in List.filled(age, Act.season) + acts { garden = after(garden, act) }
+  for shoot in garden.tree.shoots[1..] {
+    woken = garden.woken() + garden.after_cut(shoot).woken()
+    place = shears_place(curve_of(shoot), woken)
+    for bud in woken { expect gap(place, curve_of(bud)) > shears_radius + 5.0 }
+
+    // A shoot's grip starts a quarter of the way along, and reaches 23 to each side.
+    expect gap(place, curve_of(shoot), from: 0.25) > shears_radius + 23.0
+  }
+}
