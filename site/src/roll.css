@@ -25,6 +25,25 @@ figcaption {
   background: var(--ink);
 }
 
+.staff { position: relative; padding-left: 2.5rem; }
+
+.pitch {
+  position: absolute;
+  inset-inline: 0;
+  display: flex;
+  align-items: center;
+  gap: 0.15rem;
+  translate: 0 -50%;
+  color: var(--muted-foreground);
+  font-size: 0.7rem;
+  line-height: 1;
+}
+
+.pitch::after { content: ""; flex: 1; border-top: 1px solid #ffffff1c; }
+
+/* The wires are too close for one column of names, so the Ds and the As have one each. */
+.pitch:nth-child(even) { left: 1.2rem; }
+
 .roll {
   position: relative;
   height: clamp(3.5rem, 10vh, 6.5rem);

@@ -4,10 +4,13 @@ import ./motif { top_degree }
 import ./performance { timbre_of }
 import ./player
 import ./score { Note, loop_ticks, score }
-import ./tuning { degree_of_wire }
+import ./tuning { degree_of_wire, wire_name }
 import ./wall { Slope, wire_count }
 
 const highest_degree = degree_of_wire(wire_count) + top_degree
+
+// There's one for each degree, and a spare one above and below.
+const rows = highest_degree + 3
 
 pub view Roll() {
   live garden = player.shown
@@ -21,18 +24,29 @@ pub view Roll() {
         <span class="key {slope.name}">"{slope.label}: {slope.pace} {timbre_of(slope).name}"</span>
       }
     </figcaption>
-    <div class="roll">
-      <svg
-        viewBox="0 -1 {@ticks} {highest_degree + 3}"
-        preserveAspectRatio="none"
-        role="img"
-        aria-label="The score, with {@notes.size.with_noun("note", "notes")}"
-      >
-        for note in @notes key (note.shoot.id, note.step) { <Bar note={note}/> }
-      </svg>
-      <Playhead ticks={@ticks}/>
+    <div class="staff">
+      <Pitches/>
+      <div class="roll">
+        <svg
+          viewBox="0 -1 {@ticks} {rows}"
+          preserveAspectRatio="none"
+          role="img"
+          aria-label="The score, with {@notes.size.with_noun("note", "notes")}"
+        >
+          for note in @notes key (note.shoot.id, note.step) { <Bar note={note}/> }
+        </svg>
+        <Playhead ticks={@ticks}/>
+      </div>
     </div>
   </figure>
+}
+
+// Each wire's name, with a line along the row of its pitch.
+view Pitches() {
+  for wire in 1..=wire_count {
+    middle = F64(highest_degree - degree_of_wire(wire)) + 1.5
+    <div class="pitch" style.top="{100.0 * middle / F64(rows)}%">{wire_name(wire)}</div>
+  }
 }
 
 // While a shoot is chosen, the notes of its branch stand out, since those are what a cut would

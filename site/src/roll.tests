@@ -1,4 +1,4 @@
-import test_tabs { BrowserTab, css, wait }
+import test_tabs { BrowserTab, css, open_tab, wait }
 import ./listener { Listener }
 import ./speaker { Speaker }
 import ./visitor { after_seasons, choose, left_arm }
@@ -34,4 +34,20 @@ test "the playhead is halfway across, halfway through the loop" {
   style = tab.attribute(css(".playhead"), "style") else ""
   percent = (style.cut(':').1 else "").cut('%').0.trim().to_float() else 0.0
   expect percent.is_near(50.0, 1.0)
+}
+
+test "each wire's pitch is named beside its own row, and no two names overlap" {
+  tab = open_tab("/?tree=6.comice.andante.0xx.u-0u2-1u3-2u4-3u5-4u6")
+  (width, height) = each((390, 800), (1280, 560))
+  tab.resize(width, height)
+  expect tab.texts(css(".pitch")) == ["D3", "A3", "D4", "A4", "D5", "A5"]
+
+  // Each shoot of this tree plays just the pitch of its wire.
+  names = List.filled_by(6, i => tab.bounding_box(css(".pitch:nth-child({i + 1})")))
+  for i, name in names {
+    note = tab.bounding_box(css(".note:nth-child({i + 1})"))
+    expect (name.y + name.height / 2.0).is_near(note.y + note.height / 2.0, 0.5)
+    expect i < 1 or (name.x - names[i - 1].x).abs() > 18.0
+    expect i < 2 or name.y + name.height <= names[i - 2].y
+  }
 }
