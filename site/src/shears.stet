@@ -19,9 +19,8 @@ pub fn cut_mark(curve: Curve) -> Point { curve.at(0.16) }
 pub fn shears_place(curve: Curve, woken: [Shoot]) -> Point {
   along = curve.direction_at(0.5)
   below = along.sideways() * (if along.sideways().y < -0.3 { -offset } else { offset })
-  places = [0.0, -55.0, 55.0].flat_map(
-    shift => [below, -below].map(side => cut_mark(curve) + side + along * shift)
-  )
+  anchors = [cut_mark(curve), cut_mark(curve) - along * 55.0, curve.at(0.75)]
+  places = anchors.flat_map(anchor => [anchor + below, anchor - below])
   stems = woken.flat_map(shoot => List.filled_by(21, i => curve_of(shoot).at(F64(i) / 20.0)))
   places.max_by(place => min(distance(place, stems), clearance)) else panic("there are six places")
 }

@@ -6,16 +6,9 @@ fn gap(place: Point, curve: Curve, from: F64 = 0.0) -> F64 {
     else 0.0
 }
 
-type Age = Int where 1 <= it <= 8
-type Acts = List<Act> where it.size <= 8
-
-test "the shears hide no woken bud, and are off the shoot that they would cut" (
-  age: Age,
-  acts: Acts,
-) {
-  set_time_limit(120s)
+fn expect_clear_shears(acts: [Act]) {
   var garden = Garden {}
-  for act in List.filled(age, Act.season) + acts { garden = after(garden, act) }
+  for act in acts { garden = after(garden, act) }
   for shoot in garden.tree.shoots[1..] {
     woken = garden.woken() + garden.after_cut(shoot).woken()
     place = shears_place(curve_of(shoot), woken)
@@ -24,4 +17,20 @@ test "the shears hide no woken bud, and are off the shoot that they would cut" (
     // A shoot's grip starts a quarter of the way along, and reaches 23 to each side.
     expect gap(place, curve_of(shoot), from: 0.25) > shears_radius + 23.0
   }
+}
+
+type Age = Int where 1 <= it <= 8
+type Acts = List<Act> where it.size <= 8
+
+test "the shears hide no woken bud, and are off the shoot that they would cut" (
+  age: Age,
+  acts: Acts,
+) {
+  set_time_limit(120s)
+  expect_clear_shears(List.filled(age, Act.season) + acts)
+}
+
+test "shears that are moved along a bent shoot are still off it" {
+  tending: List<Act> = [:cut(15), :cut(16), :tie(18, :right), :cut(3), :season, :season, :cut(15)]
+  expect_clear_shears(List.filled(3, Act.season) + tending)
 }
