@@ -49,7 +49,9 @@ action download_life() {
   Files.download(await recording.record_life(garden) catch _ { return report_failure() })
 }
 
-fn report_failure() { toasts.show("This browser couldn't record the tree.", kind: :error) }
+fn report_failure() {
+  toasts.show("This browser couldn't record the tree.", kind: :error)
+}
 
 pub view ShareButton() {
   var is_open = false
@@ -61,15 +63,15 @@ pub view ShareButton() {
     <dialog.Dialog aria-label="Share your tree" on.close={@is_open = false}>
       <h2>"Share your tree"</h2>
       <Link/>
-      <footer>
+      <div class="stack">
         <button aria-busy={download.running} on.click={download()}>
           <Icon name={icons.download}/>"Download one loop as sound"
         </button>
         <button aria-busy={download_life.running} on.click={download_life()}>
           <Icon name={icons.download}/>"Download its life as sound"
         </button>
-        <button on.click={@is_open = false}>"Done"</button>
-      </footer>
+      </div>
+      <footer><button on.click={@is_open = false}>"Done"</button></footer>
     </dialog.Dialog>
   }
 }
@@ -91,7 +93,9 @@ view Link() {
     }
   }
 
-  <p>"The link holds the whole tree, its life and its motif, for a friend to hear and go on pruning."</p>
+  <p>
+    "The link holds the whole tree, its life and its motif, for a friend to hear and go on pruning."
+  </p>
   <div class="input">
     <input aria-label="Link" readonly value={@link}/>
     <button on.click={copy_link()}>"Copy"</button>
