@@ -11,6 +11,9 @@ import ./wave_file
 // Time for the last notes and their echo to die away.
 const tail_seconds = 2.5
 
+// A new studio's limiter starts out clamped down, and takes a moment to open.
+const settling_frames = sample_rate / 2
+
 const longest_life_seconds = 600.0
 
 pub fn record(garden: Garden) -> File {
@@ -34,10 +37,11 @@ pub fn record_life(garden: Garden) -> File {
   var left = List<F32>(), right = List<F32>()
   for movement in movements(garden, first_year(garden)) {
     then = movement.garden
-    sound = await render(then, max(loop_seconds(then), ringing_seconds(then)) + tail_seconds)
+    seconds = max(loop_seconds(then), ringing_seconds(then)) + tail_seconds
+    sound = await render(then, seconds, silent_frames: settling_frames)
     start = (garden.seconds(movement.start) * F64(sample_rate)).round().to_int_clamped()
-    mix(edit left, start, sound.get_channel_data(0).list())
-    mix(edit right, start, sound.get_channel_data(1).list())
+    mix(edit left, start, sound.get_channel_data(0).list()[settling_frames..])
+    mix(edit right, start, sound.get_channel_data(1).list()[settling_frames..])
   }
 
   file_of("pear-tree-fugue-life-to-year-{garden.year}.wav", left, right)
@@ -50,10 +54,12 @@ fn ringing_seconds(garden: Garden) -> F64 {
   cues(garden).map(cue => garden.seconds(cue.tick) + cue.tone.timbre.seconds).max() else 0.0
 }
 
-fn render(garden: Garden, seconds: F64) -> AudioBuffer {
-  context = OfflineAudioContext(2, (seconds * F64(sample_rate)).to_int_clamped(), sample_rate)
+fn render(garden: Garden, seconds: F64, silent_frames: Int = 0) -> AudioBuffer {
+  frames = silent_frames + (seconds * F64(sample_rate)).to_int_clamped()
+  context = OfflineAudioContext(2, frames, sample_rate)
+  pulse = F64(silent_frames) / F64(sample_rate)
   var studio = Studio(context)
-  for cue in cues(garden) { _ = studio.play(cue.tone, garden.seconds(cue.tick)) }
+  for cue in cues(garden) { _ = studio.play(cue.tone, pulse + garden.seconds(cue.tick)) }
   await context.start_rendering()
 }
 

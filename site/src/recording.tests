@@ -61,15 +61,17 @@ test "the recording of a life has each year at its own time, and then the echo" 
 
 test "a life's recording is just the recordings of its years' loops, laid end to end" {
   set_time_limit(120s)
+
+  // The motif's rests give the limiter time to open in a recording of one loop.
   var expected = List<F64>()
-  for (year, start_ms) in [(1, 0), (2, 1080), (3, 3240)] {
-    link = if year == 1 { "1.bosc.allegro.031.u" } else { "{year}.bosc.allegro.031.u-0L2" }
+  for (year, start_ms) in [(1, 0), (2, 1620), (3, 5400)] {
+    link = if year == 1 { "1.bosc.allegro.xxx031.u" } else { "{year}.bosc.allegro.xxx031.u-0L2" }
     one_loop = recorded(open_tab("/?tree={link}", browser: "year {year}"))
     expected.grow_by(start_ms * 32 + one_loop.size - expected.size, 0.0)
     for i, sample in one_loop { expected[start_ms * 32 + i] += sample }
   }
 
-  wave = recorded(open_tab("/?tree=3.bosc.allegro.031.u-0L2"), what: "its life")
+  wave = recorded(open_tab("/?tree=3.bosc.allegro.xxx031.u-0L2"), what: "its life")
   for i, sample in expected { expect wave[i].is_near(sample, 0.001) }
 }
 
@@ -103,4 +105,11 @@ test "a life of just ten minutes isn't too long" {
   garden = label.read(text) else panic("it couldn't be read")
   expect loop_seconds(garden) == 30.0 and not is_too_long(garden)
   expect is_too_long(garden.after_tie(garden.tree.shoots[10], :up_right))
+}
+
+test "each year's first note is struck as hard as the same note later on" {
+  set_time_limit(120s)
+  wave = recorded(open_tab("/?tree=2.comice.adagio.0xxxx0.u"), what: "its life")
+  peaks = [0, 1700, 3060, 4760].map(start => peak_of(wave[start * 32..(start + 40) * 32]))
+  expect peaks.all(peak => peak.is_near(peaks[1], 0.1 * peaks[1]))
 }
