@@ -1,5 +1,8 @@
 #!/usr/bin/env python3
-"""Runs sound/cases.js against the built site in Chromium, whose audio engine renders the notes."""
+"""Runs sound/cases.js against the built site in Chromium, whose audio engine renders the notes.
+
+Another file of cases may be given as the argument.
+"""
 import http.server
 import json
 import os
@@ -14,6 +17,7 @@ import threading
 
 SITE = pathlib.Path(os.environ["SITE"])
 HERE = pathlib.Path(__file__).parent / "sound"
+CASES = pathlib.Path(sys.argv[1]) if len(sys.argv) > 1 else HERE / "cases.js"
 SECONDS_ALLOWED = 240
 
 # The site has to work in any folder, so it's served from one, and the top of the host has no page.
@@ -35,7 +39,7 @@ class Handler(http.server.SimpleHTTPRequestHandler):
         elif path == "/cases":
             self.reply("text/html", '<body><script type="module" src="cases.js"></script>')
         elif path in ("/rig.js", "/cases.js"):
-            self.reply("text/javascript", (HERE / path[1:]).read_text())
+            self.reply("text/javascript", (CASES if path == "/cases.js" else HERE / "rig.js").read_text())
         elif path.startswith(f"{FOLDER}/"):
             self.path = self.path.removeprefix(FOLDER)
             super().do_GET()

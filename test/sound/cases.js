@@ -252,6 +252,55 @@ for (const stop of [800, 930, 2200, 2300, 3700]) {
   }
 }
 
+// The tree's three years start at 200, 1950 and 5200, and the life ends at 9950.
+const later = (times, delay) => times.map(time => time + delay);
+const life = {
+  trunk: [0, 1750, 5000].flatMap(delay => later(score.trunk, delay)),
+  left: [1750, 5000].flatMap(delay => later(score.left, delay)),
+  right: [1750, 5000].flatMap(delay => later(score.right, delay)),
+  twig: later(score.twig, 5000),
+};
+const only = (notes, isHeard) =>
+  Object.fromEntries(Object.entries(notes).map(([shoot, times]) => [shoot, times.filter(isHeard)]));
+
+test("a life is heard year after year with no gap, and nothing follows it", async open => {
+  const rig = await open();
+  await rig.click("Play its life");
+  await rig.wait(11000);
+  expectHeard(rig, life);
+});
+
+// At Allegro the life ends at 7220, when its last note has 390 left to ring.
+test("a life that ends by itself lets its last note ring on", async open => {
+  const rig = await open(link.replace("andante", "allegro"));
+  await rig.click("Play its life");
+  await rig.wait(7700);
+  const last = rig.heard().at(-1);
+  expect(peakFrom(last, 7370) > peakFrom(last, 7200) / 10, "the last note was hushed");
+});
+
+test("a stall that outlasts a year drops just the notes that it missed", async open => {
+  const rig = await open();
+  await rig.click("Play its life");
+  await rig.wait(300);
+  await rig.stall(5300);
+  await rig.wait(4400);
+  expectHeard(rig, only(life, time => time < 500 || time > 5600));
+});
+
+// By 1850, the second year's first note has been handed to the speaker.
+for (const button of ["Stop", "Let a season pass"]) {
+  test(`"${button}" fades a life out, and the next year never begins`, async open => {
+    const rig = await open();
+    await rig.click("Play its life");
+    await rig.wait(1850);
+    await rig.click(button);
+    await rig.wait(2000);
+    expectHeard(rig, only(life, time => time < 1850));
+    expectFaded(rig, rig.heard().slice(-1), 1850);
+  });
+}
+
 // The page tests can't serve the site from a folder, so that's tried here.
 for (const page of ["/garden/", "/garden/index.html"]) {
   test(`a link that's passed on from ${page} leads back there, and plays the same tree`, async open => {

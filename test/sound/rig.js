@@ -63,6 +63,7 @@
   window.StereoPannerNode = class extends StereoPannerNode {
     constructor(context, options) {
       super(context, options);
+      if (context !== engine) return;
       const tap = this.connect(new AnalyserNode(context, { fftSize: bufferFrames }));
       notes.push({ tap, pan: options.pan, start: null, peaks: [] });
     }
