@@ -4,7 +4,7 @@ import ./fruit { bears_pear }
 import ./garden { Garden }
 import ./growth { light_under }
 import ./performance { Cue, comes_from, cues }
-import ./score { Note, reaches_fork, reaches_tip, score }
+import ./score { Note, loop_ticks, reaches_fork, reaches_tip, score }
 import ./tree { Shoot }
 
 // Nothing of a shoot is heard until every cue of the wood that carries it has been.
@@ -103,4 +103,18 @@ proof fn is_played(cue: Cue, note: Note, garden: Garden) {
   require cues(garden) returns _
   require score(garden.tree, garden.motif).has(note) and comes_from(cue, note, garden)
   claim has_like(cues(garden), cue)
+}
+
+// Every cue starts within its loop, so none of one year's falls in another year's turn.
+pub proof fn a_loop_holds_its_cues(garden: Garden) {
+  require cues(garden) returns _ and loop_ticks(garden.tree, garden.motif) returns _
+  claim every cue in cues(garden) { 0 <= cue.tick < loop_ticks(garden.tree, garden.motif) }
+
+  prove every shoot in garden.tree.shoots {
+    every cue in cues(garden) {
+      if cue.tone.shoot == shoot.id { 0 <= cue.tick < reaches_tip(shoot, garden.motif) }
+    }
+  } by {
+    plays_under_the_pulse(garden, shoot)
+  }
 }

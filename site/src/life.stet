@@ -2,6 +2,7 @@
 import ./garden { Garden, most_years }
 import ./score { loop_ticks }
 import ./tree { Shoot, Tree }
+import ./wall { Heading }
 
 pub fn first_year(garden: Garden) -> Int { garden.year - garden.past.size }
 
@@ -26,21 +27,28 @@ pub fn years(garden: Garden) -> List<Garden> {
 
 // A past for a tree that came without one.
 pub fn past_from_ages(tree: Tree, year: Int) -> List<Frozen<Tree>> {
-  count = min(year, most_years) - 1
-  complete_in = tree.shoots.map(shoot => latest_year_below(shoot, tree))
-  List.filled_by(count, i => {
-    var shoots = List<Shoot>()
-    for place, shoot in tree.shoots {
-      if complete_in[place] <= year - count + i { shoots.push(shoot) }
-    }
+  claim result.size == min(year, 20) - 1
 
-    Frozen.of(Tree.of(shoots) else panic("a shoot is kept only with the wood that carries it"))
-  })
+  // Each year has just the shoots that had grown by then, on wood that had too.
+  claim every i, then in result {
+    then.shoots == tree.shoots.filter(shoot => had_grown(shoot, tree, year - result.size + i))
+  }
+
+  count = min(year, most_years) - 1
+  List.filled_by(count, i => Frozen.of(grown_by(tree, year - count + i)))
 }
 
-// The year by which a shoot had grown, and all of the wood that carries it had too.
-fn latest_year_below(shoot: Shoot, tree: Tree) -> Int {
-  tree.shoots.filter(it => shoot.is_in_branch(it)).map(it => it.born).max() else shoot.born
+spec fn had_grown(shoot: Shoot, tree: Tree, year: Int) -> Bool {
+  every lower in tree.shoots { not shoot.is_in_branch(lower) or lower.born <= year }
+}
+
+fn grown_by(tree: Tree, year: Int) -> Tree {
+  claim result.shoots == tree.shoots.filter(shoot => had_grown(shoot, tree, year))
+
+  shoots = tree.shoots.filter(
+    shoot => not tree.shoots.any(base => base.born > year and shoot.is_in_branch(base))
+  )
+  Tree.of(shoots) else panic("a shoot is kept only with the wood that carries it")
 }
 
 // One year's loop, in a performance of the life. Its pulse leaves the ground at the tick `start`.
@@ -66,11 +74,12 @@ pub fn movements(garden: Garden, from: Int) -> List<Movement> {
   found
 }
 
-// Each is one loop long, and starts just as the last ends.
+// Each is one loop long, and starts just as the last ends, so none overlaps another.
 spec fn follow_on(piece: [Movement]) -> Bool {
   every i, movement in piece {
     movement.start == (if i == 0 { 0 } else { piece[i - 1].end })
       and movement.end == movement.start + loop_ticks(movement.garden.tree, movement.garden.motif)
+      and every earlier in 0..i { piece[earlier].end <= movement.start }
   }
 }
 
@@ -80,4 +89,27 @@ pub fn place_at(piece: [Movement], tick: Int) -> Size {
   claim every later in result + 1..piece.size { tick < piece[later].start }
 
   piece.find_last_where(movement => movement.start <= tick) else 0
+}
+
+// From a year's pulse to the next one's, that's the year that is picked to be shown.
+pub proof fn each_year_has_its_turn(piece: [Movement], place: Int, tick: Int) {
+  require follow_on(piece) and 0 <= place < piece.size
+  require piece[place].start <= tick < piece[place].end
+  claim place_at(piece, tick) == place
+}
+
+// Whatever is tied or cut, and when a season passes, an earlier year that's still in the life has
+// the wood that it had.
+pub proof fn the_past_never_changes(garden: Garden, later: Garden, shoot: Shoot, heading: Heading) {
+  require later == garden.after_season()
+    or (garden.after_tie(shoot, heading) succeeds and later == garden.after_tie(shoot, heading))
+    or (not shoot.is_trunk() and later == garden.after_cut(shoot))
+  require years(garden) returns _ and years(later) returns _
+  claim every then in years(garden) {
+    every again in years(later) {
+      if again.year == then.year and then.year < later.year {
+        again.tree.shoots == then.tree.shoots
+      }
+    }
+  }
 }

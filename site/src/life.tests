@@ -64,7 +64,7 @@ type Wood = List<(Int, List<Heading>, Int)>
 fn wood(shoots: [Shoot]) -> Wood { shoots.map(it => (it.id, it.route, it.born)) }
 
 // What had grown by a year, found by dropping shoots until each that's left has its parent.
-fn grown_by(tree: Tree, year: Int) -> Wood {
+fn left_by(tree: Tree, year: Int) -> Wood {
   var left = tree.shoots.filter(it => it.born <= year)
   for _ in tree.shoots {
     left = left.filter(shoot => shoot.is_trunk() or left.any(it => it.tip() == shoot.fork()))
@@ -90,7 +90,7 @@ test "however a tree is opened, tended and reloaded, its life is what a diary wo
   }
 
   var garden = opened(text)
-  var diary = List.filled_by(year - 1, i => (i + 1, grown_by(garden.tree, i + 1)))
+  var diary = List.filled_by(year - 1, i => (i + 1, left_by(garden.tree, i + 1)))
   for (act, is_reloaded) in acts {
     next = after(garden, act)
     if next.year > garden.year { diary.push((garden.year, wood(garden.tree.shoots))) }

@@ -21,11 +21,7 @@ pub live move: Move? = if @aim is some((shoot, move)) and shoot == gardener.chos
 live outcome: Garden? = outcome_of(@move)
 
 // A branch that's about to be cut is still drawn, so only a tie changes the tree that's shown.
-pub live shown = if @move is some(:tie(_)) and @outcome is some(tied) {
-  tied
-} else {
-  player.shown
-}
+pub live shown = if @move is some(:tie(_)) and @outcome is some(tied) { tied } else { player.shown }
 
 pub live doomed: Shoot? = if @move == :cut { gardener.chosen } else { none }
 

@@ -186,6 +186,10 @@ fn Shoot.after_tie(self, base: Shoot, heading: Heading) -> Shoot {
 }
 
 fn share_a_peg(shoots: [Shoot]) -> Bool {
+  claim result == any later in 0..shoots.size {
+    any earlier in 0..later { shoots[earlier].tip() == shoots[later].tip() }
+  }
+
   tips = shoots.map(shoot => shoot.tip())
   for later, tip in tips {
     if tips[..later].has(tip) { return true }
