@@ -14,11 +14,11 @@ svg:focus:not(:focus-visible) { outline: none; }
 .dragging, .dragging * { cursor: grabbing; }
 .grip { fill: none; stroke: transparent; stroke-width: 46; stroke-linejoin: round; }
 
-.resting .shoot { cursor: default; }
+[aria-readonly="true"] .shoot { cursor: default; }
 
 .outline { fill: transparent; stroke-width: 2.5; pointer-events: none; transition: d 0.35s; }
 .shoot:hover .outline { stroke: #fff8; }
-.resting .shoot:hover .outline { stroke: none; }
+[aria-readonly="true"] .shoot:hover .outline { stroke: none; }
 .shoot[aria-selected="true"] .outline { fill: #fff4; stroke: #fff; }
 
 .ring, .shears { cursor: pointer; }

@@ -73,12 +73,12 @@ pub view Handles(limbs: [Limb]) {
   <svg
     id="tree"
     class.dragging={@drag?.has_moved == true}
-    class.resting={player.is_playing_life}
     viewBox="0 0 {width} {height}"
     preserveAspectRatio="xMidYMax meet"
     role="listbox"
     aria-label="The tree's shoots"
     aria-activedescendant={@chosen_id.map(option_id)}
+    aria-readonly={player.is_playing_life}
     tabindex="0"
     on.pointerdown={if event.target_is_self and @drag is none { gardener.choose(none) }}
     on.pointermove={pull(event)}

@@ -13,3 +13,8 @@
 @media (max-width: 52rem) {
   .stage { aspect-ratio: 1120 / 760; max-height: 75dvh; width: 100%; }
 }
+
+/* A phone has less sky, so that Prune is on the same screen as the wall. */
+@media (max-width: 36rem) {
+  .stage { aspect-ratio: 1120 / 700; }
+}

@@ -92,6 +92,7 @@ test "no shoot can be chosen, tied or cut meanwhile, and a season acts on today'
   tab.pointer_down()
   tab.point_at(css("#tree"), 440.0, 550.0)
   expect tab.count(css(".dragging, .ring, .shears")) == 0
+  expect tab.attribute(css("#tree"), "aria-readonly") == "true"
   tab.pointer_up()
   expect card_title(tab) == "Tend the tree" and tab.count(role(:option, left_arm)) == 1
   expect figures(tab) == "Year 2, 4 shoots, 3 voices" and tab.is_visible("Stop")
