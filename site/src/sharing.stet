@@ -63,7 +63,7 @@ pub view ShareButton() {
     <dialog.Dialog aria-label="Share your tree" on.close={@is_open = false}>
       <h2>"Share your tree"</h2>
       <Link/>
-      <div class="stack">
+      <div class="downloads">
         <button aria-busy={download.running} on.click={download()}>
           <Icon name={icons.download}/>"Download one loop as sound"
         </button>

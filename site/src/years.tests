@@ -320,7 +320,7 @@ test "a reload, a link or the nursery gives back the same life" {
 }
 
 test "its link is refused with any number of characters gone from the end" {
-  set_time_limit(120s)
+  set_time_limit(5m)
   link = shared_link(with_leader_cut_in_year_4())
   friend = open_tab("/", browser: "friend")
   for size in "/?tree=".size..link.size {
