@@ -10,7 +10,8 @@ slope. The page synthesizes all of its own sound.
   tabbing to Prune, shows what would go and which buds would wake.
 - **Play its life** plays one loop of each year, and the row of years starts it from any of them.
 - Change the motif, the scale and the tempo beside the wall. The **Nursery** has trained trees, and
-  **Share** gives a link or a WAV file. Your tree is kept in the browser, and Undo takes back a change.
+  **Share** gives a link, or a WAV file of one loop or the whole life. Your tree is kept in the
+  browser, and Undo takes back a change.
 
 It's written in Stet, whose pages are experimental. It has been tried only in Chromium, and its sound
 has been measured by tests but not judged by ear.
@@ -19,6 +20,7 @@ has been measured by tests but not judged by ear.
     stet prove           # proves the claims
     stet test            # runs the tests, some of them in Chromium
     stet test --scripts  # also listens to the real speaker, which takes Python 3
+    slow/longest_life.sh # records the largest life, which takes over a minute
     stet release         # writes the site to site/dist
 
 ## The rules that it keeps
@@ -63,6 +65,24 @@ has been measured by tests but not judged by ear.
 - Only tested: that the loop goes on through a cut, that no other note gets quieter or changes sides,
   and that the speaker fades the notes that it's told to, and only those.
 
+**Each year of the life has just the notes that Play gives that year's tree.**
+- Proved: the piece has every year from the chosen one to today, once and in order, each with its own
+  tree and year and with today's music. Each lasts one loop, and starts just as the last ends. A
+  loop's cues all start within it, and the rule about forks holds for any tree, so for each year's.
+  From one year's pulse to the next, that's the year that is picked to be shown.
+- Only tested: that the player hands over those cues at those times, that the wall, the figures and the
+  roll draw the year that's picked, what ends the life, and that nothing can be tended meanwhile. So
+  is the WAV.
+
+**A past year's tree never changes.**
+- Proved: a tie or a cut leaves the past alone. A season adds the tree's shoots as they were left, and
+  drops only the oldest year, and only from a life that has 20. No other year's shoots change.
+- Proved: in a life from ages, each earlier year has just the shoots that had grown by then, on wood
+  that had too.
+- Only tested: that Undo restores the life, that listening saves nothing and adds no step, and that a
+  reload, a link or the Nursery gives the same life back. So are a link's length, and its refusal when
+  it's cut short.
+
 **The tree stays a tree.** It's proved that there's always just one trunk, that every other shoot
 grows from one on the tree, and that each has an id of its own and ends at a peg of its own on the
 wall. A tie changes one heading, and is refused exactly when the result wouldn't fit.
@@ -101,9 +121,11 @@ step with it. It taps each note before the echo. No test covers the delay of a r
   year shows at once, a fifth of a second before its pulse. Meanwhile no dotted shoots show, and no
   shoot can be chosen, tied or cut. One that was chosen is let go.
 - Stop ends it, and today's tree returns. So does a season, Undo, Redo, planting, a change of music or
-  another tab's change, each of which acts on today's tree. No loop starts afterward.
+  another tab's change, each of which acts on today's tree. No loop starts afterward, unless the
+  change was "Hear a grown tree first".
 - Share offers the whole life as one WAV, which runs on until the last echo has died. A life with over
-  ten minutes of music gives no file, and the page says why.
+  ten minutes of music gives no file, and the page says why. The echo doesn't count toward that.
+  Ten minutes of a full wall took 80 s and 640 MB to record here, for a file of 77 MB.
 
 ## What's kept
 
@@ -120,9 +142,9 @@ step with it. It taps each note before the echo. No test covers the delay of a r
 - Older ones still open. They and the Nursery's trained trees get a life from their shoots' ages: each
   earlier year has the shoots that had grown by then, on wood that had too, as they're tied on opening.
 - A link opens in any year up to a billion. A tree grown from a seedling, with up to five ties or cuts
-  a year, has one of under 2,000 characters.
+  a year, has one of under 2,000 characters for at least its first million years.
 - A link that's cut short anywhere is refused, though an older one may still open as a smaller tree.
-  So is a link with more shoots and cuts than the wall has pegs.
+  A link with more shoots and cuts than the wall has pegs is refused too.
 
 ## What a cut wakes
 
@@ -154,17 +176,18 @@ step with it. It taps each note before the echo. No test covers the delay of a r
 
 ## The code
 
-It's all in site/src, apart from the speaker's test in test/.
+It's all in site/src, apart from the speaker's test in test/ and the largest recording's in slow/.
 
 | | |
 |-|-|
-| The rules, with no vars or views | wall, tree, growth, fruit, motif, tuning, score, garden, label, forms |
+| The rules, with no vars or views | wall, tree, growth, fruit, motif, tuning, score, garden, life, label, changes, forms |
 | What the claims mean, which never runs | branching, competing, waking, room, hearing |
 | The sound | performance, timing, synth, studio, speaker, player, recording, wave_file |
 | The state | gardener, shelf, preview, commands |
-| The picture | stage, geometry, limbs, scenery, pear_tree, sap, handles, navigation, wording |
-| The rest of the page | app, controls, roll, shoot_card, music_cards, nursery, sharing, help, welcome |
+| The picture | stage, geometry, limbs, scenery, pear_tree, sap, handles, shears, navigation, wording |
+| The rest of the page | app, controls, years, roll, shoot_card, music_cards, nursery, sharing, help, welcome |
 
 It uses Stet's look, icons, dialogs, toasts, tooltips, shortcuts, list keys and undo. It leaves out
 extra/tree_view, which draws a tree as rows of text, and extra/zoomable, since the wall always fits
-its frame and a drag on it ties a shoot.
+its frame and a drag on it ties a shoot. The row of years isn't widgets/tabs, which always has one
+selected, and would start the life again at each arrow key.
