@@ -8,6 +8,7 @@ slope. The page synthesizes all of its own sound.
 - **Let a season pass** grows the dotted shoots, one for each unit of vigor.
 - **Drag a shoot** to tie it to another peg, or **choose one** and prune it. Pointing at the shears, or
   tabbing to Prune, shows what would go and which buds would wake.
+- **Notch** a bud of the chosen shoot, and it grows next season.
 - **Play its life** plays one loop of each year, and the row of years starts it from any of them.
 - Change the motif, the scale and the tempo beside the wall. The **Nursery** has trained trees, and
   **Share** gives a link, or a WAV file of one loop or the whole life. Your tree is kept in the
@@ -146,6 +147,26 @@ step with it. It taps each note before the echo. No test covers the delay of a r
 - A link that's cut short anywhere is refused, though an older one may still open as a smaller tree.
   A link with more shoots and cuts than the wall has pegs is refused too.
 
+## Notches
+
+- The chosen shoot has a Notch button for each heading. A notched bud grows next season, however low
+  or shaded it is, and even where a shoot was just cut. No notch outlasts the season.
+- Each takes one unit of the season's vigor. The notches are served first, in the order that they were
+  made, then the cuts, and then the rest by light and position.
+- A notch is refused, with the reason, if its peg is off the wall, has a shoot or is another notch's.
+- **It's also refused once every unit of the season has a notch.** The ticket doesn't list that, but
+  one more would either not grow, or grow on vigor that the season hasn't got.
+- A wall that's too full for a season can still be notched. Just the notched buds are dotted then, and
+  they grow once a cut lets the season pass.
+- Pressing a notched bud's button takes the notch away. Making one and taking it away are each a step
+  for Undo, and a loop plays on through them. Undo itself starts the next loop, as it always does.
+- A notch moves with its shoot in a tie, and keeps its heading. It's forgotten if its shoot is cut
+  away, or if a tie leaves its peg off the wall, taken, or an earlier notch's.
+- Among the dotted shoots, a notched bud is a blue arrowhead on a dashed stem. None shows while the
+  life plays.
+- Saves, links and set-aside trees keep the notches in their order, and older ones open with none. A
+  link with a notch that would have been refused is refused itself.
+
 ## What a cut wakes
 
 - In the first season after a cut, one unit of vigor goes to a bud on the shoot that the cut was made
@@ -154,11 +175,11 @@ step with it. It taps each note before the echo. No test covers the delay of a r
 - A bud that would put back a shoot cut this year doesn't count. That's a bud at the same fork with
   the same heading, so one from another fork may take the empty peg. Among the shoot's other buds,
   light and position choose.
-- The year's cuts are served first, earliest first, while the vigor lasts. None waits for another
-  year. The units that are left are shared by light and position, and may put a cut shoot back.
+- The year's cuts are served after its notches, earliest first, while the vigor lasts. None waits for
+  another year. The units that are left are shared by light and position, and may put a cut shoot back.
 - A cut moves with its shoot in a tie, and is forgotten if that shoot is itself cut away.
-- The dotted shoots and a cut's preview show the woken buds, which are gold and solid where the rest
-  are green and hollow. The shears keep clear of them.
+- The dotted shoots and a cut's preview show the woken buds, which are gold and solid where ordinary
+  ones are green and hollow. The shears keep clear of them.
 - Undo takes back a cut's waking, and a reload or a link keeps it. A save or a link that lists no cuts
   opens with none waiting.
 
