@@ -18,11 +18,7 @@ const longest_life_seconds = 600.0
 
 pub fn record(garden: Garden) -> File {
   sound = await render(garden, loop_seconds(garden) + tail_seconds)
-  file_of(
-    "pear-tree-fugue-year-{garden.year}.wav",
-    sound.get_channel_data(0).list(),
-    sound.get_channel_data(1).list(),
-  )
+  file_of("pear-tree-fugue-year-{garden.year}.wav", sound.left, sound.right)
 }
 
 // The echo at the end doesn't count.
@@ -38,10 +34,10 @@ pub fn record_life(garden: Garden) -> File {
   for movement in movements(garden, first_year(garden)) {
     then = movement.garden
     seconds = max(loop_seconds(then), ringing_seconds(then)) + tail_seconds
-    sound = await render(then, seconds, silent_frames: settling_frames)
+    sound = await render(then, seconds)
     start = (garden.seconds(movement.start) * F64(sample_rate)).round().to_int_clamped()
-    mix(edit left, start, sound.get_channel_data(0).list()[settling_frames..])
-    mix(edit right, start, sound.get_channel_data(1).list()[settling_frames..])
+    mix(edit left, start, sound.left)
+    mix(edit right, start, sound.right)
   }
 
   file_of("pear-tree-fugue-life-to-year-{garden.year}.wav", left, right)
@@ -54,13 +50,20 @@ fn ringing_seconds(garden: Garden) -> F64 {
   cues(garden).map(cue => garden.seconds(cue.tick) + cue.tone.timbre.seconds).max() else 0.0
 }
 
-fn render(garden: Garden, seconds: F64, silent_frames: Int = 0) -> AudioBuffer {
-  frames = silent_frames + (seconds * F64(sample_rate)).to_int_clamped()
+data Sound { left: List<F32>, right: List<F32> }
+
+// One loop, from the moment that its pulse leaves the ground.
+fn render(garden: Garden, seconds: F64) -> Sound {
+  frames = settling_frames + (seconds * F64(sample_rate)).to_int_clamped()
   context = OfflineAudioContext(2, frames, sample_rate)
-  pulse = F64(silent_frames) / F64(sample_rate)
+  pulse = F64(settling_frames) / F64(sample_rate)
   var studio = Studio(context)
   for cue in cues(garden) { _ = studio.play(cue.tone, pulse + garden.seconds(cue.tick)) }
-  await context.start_rendering()
+  buffer = await context.start_rendering()
+  Sound {
+    left: buffer.get_channel_data(0).list()[settling_frames..],
+    right: buffer.get_channel_data(1).list()[settling_frames..],
+  }
 }
 
 fn mix(edit track: List<F32>, start: Int, sound: [F32]) {

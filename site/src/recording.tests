@@ -61,8 +61,6 @@ test "the recording of a life has each year at its own time, and then the echo" 
 
 test "a life's recording is just the recordings of its years' loops, laid end to end" {
   set_time_limit(120s)
-
-  // The motif's rests give the limiter time to open in a recording of one loop.
   var expected = List<F64>()
   for (year, start_ms) in [(1, 0), (2, 1620), (3, 5400)] {
     link = if year == 1 { "1.bosc.allegro.xxx031.u" } else { "{year}.bosc.allegro.xxx031.u-0L2" }
@@ -112,4 +110,12 @@ test "each year's first note is struck as hard as the same note later on" {
   wave = recorded(open_tab("/?tree=2.comice.adagio.0xxxx0.u"), what: "its life")
   peaks = [0, 1700, 3060, 4760].map(start => peak_of(wave[start * 32..(start + 40) * 32]))
   expect peaks.all(peak => peak.is_near(peaks[1], 0.1 * peaks[1]))
+}
+
+test "the first note of one loop is struck as hard as in the life" {
+  set_time_limit(120s)
+  one_loop = recorded(open_tab("/"))
+  life = recorded(open_tab("/", browser: "life"), what: "its life")
+  expect peak_of(one_loop[..40 * 32]) > 0.1
+  for i in 0..250 * 32 { expect one_loop[i].is_near(life[i], 0.001) }
 }
