@@ -50,7 +50,7 @@ pub fn Garden.after_season(self) -> Garden? {
 
   tree = try growth.grown(@tree, @year)
   var left = copy @tree
-  left.forget_cuts()
+  left.forget_cuts_and_notches()
   past = @past[max(@past.size - (most_years - 2), 0)..] + [Frozen.of(left)]
   Garden { ..self, tree, year: @year + 1, past }
 }

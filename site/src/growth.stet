@@ -1,7 +1,7 @@
 // How a season's vigor is shared among the buds. One unit of vigor grows one shoot.
 import ./competing { bearing, draw, draws_hardest, last_was_strongest, shares_the_rest }
 import ./room { extends, has_room_for, is_hemmed_in, no_growth_goes_further }
-import ./tree { Cut, Shoot, Tree }
+import ./tree { Bud, Cut, Shoot, Tree }
 import ./waking { counts, last_was_woken, none_counts_above, outdraws_its_siblings, serves_cuts }
 import ./wall { Heading, Peg }
 
@@ -15,11 +15,6 @@ pub table vigor(year: Int) -> Int {
   2    => 4
   else => 5
 }
-
-// A place where a new shoot could grow.
-pub data Bud { parent: Shoot, heading: Heading }
-
-pub fn Bud.peg(self) -> Peg { @parent.tip().toward(@heading) }
 
 // The light comes from above, so a shoot shades the pegs below it and those to either side of them.
 fn shades(shoot: Shoot, peg: Peg) -> Bool {
@@ -216,7 +211,7 @@ pub fn grown(tree: Tree, year: Int) -> Tree? {
     prove last_was_strongest(growing.shoots)
   }
 
-  growing.forget_cuts()
+  growing.forget_cuts_and_notches()
   prove extends(growing, tree)
   growing
 }

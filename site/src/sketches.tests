@@ -1,7 +1,7 @@
 // A short way for tests to write a tree. A route is a word with a letter for each shoot: L and R
 // are level, l and r are slanting, and u is upright.
 import ./garden { Garden }
-import ./tree { Shoot, Tree }
+import ./tree { Bud, Shoot, Tree }
 import ./wall { Heading }
 
 fn route(word: Str) -> List<Heading> {
@@ -40,6 +40,22 @@ pub fn scramble(choices: [(u8, Heading)]) -> Tree {
 // The year's cuts, each as its shoot's word and the letter of the one that it took.
 pub fn cut_words(tree: Tree) -> Text {
   tree.cuts.map(cut => "{word(cut.from)}/{cut.heading.letter}").join(" ")
+}
+
+// The bud that would grow into the shoot with this word.
+pub fn bud_named(tree: Tree, name: Str) -> Bud {
+  Bud { parent: named(tree, name[..name.size - 1]), heading: route(name)[name.size - 1] }
+}
+
+// The notched buds, each as the word of the shoot that it would grow into.
+pub fn notch_words(tree: Tree) -> Text {
+  tree.notches.map(bud => "{word(bud.parent)}{bud.heading.letter}").join(" ")
+}
+
+// Notches a bud for each word.
+pub fn with_notches(take tree: Tree, names: Str) -> Tree {
+  for name in names.words() { tree.notch(bud_named(tree, name)) }
+  tree
 }
 
 pub type Act = season | tie(u8, Heading) | cut(u8)

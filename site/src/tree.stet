@@ -1,4 +1,5 @@
 // The tree's wood, and the only ways in which it can change.
+import ./competing { is_free }
 import ./wall { Heading, Peg, end_of }
 
 // A length of wood from one peg to the next. Its route is the heading of every shoot on the way
@@ -20,10 +21,20 @@ pub fn Shoot.is_in_branch(self, base: Shoot) -> Bool {
 // Where a branch was cut off: the shoot that it grew from, and the heading that it had.
 pub data Cut { from: Shoot, heading: Heading }
 
-pub type Refusal = off_the_wall | peg_taken | keeps_trunk | no_such_shoot
+// A place where a new shoot could grow.
+pub data Bud { parent: Shoot, heading: Heading }
 
-// The cuts are those made since the last season, earliest first.
-pub type Tree { pub readonly shoots: List<Shoot>, pub readonly cuts: List<Cut> = [] }
+pub fn Bud.peg(self) -> Peg { @parent.tip().toward(@heading) }
+
+pub type Refusal = off_the_wall | peg_taken | keeps_trunk | no_such_shoot
+pub type NotchRefusal = off_the_wall | peg_taken | peg_notched | no_such_shoot
+
+// The cuts and the notches are those made since the last season, earliest first.
+pub type Tree {
+  pub readonly shoots: List<Shoot>,
+  pub readonly cuts: List<Cut> = [],
+  pub readonly notches: List<Bud> = [],
+}
   // There's always a trunk, and every other shoot grows from one that's still on the tree.
   claim any shoot in @shoots { shoot.is_trunk() }
   claim every shoot in @shoots {
@@ -35,6 +46,15 @@ pub type Tree { pub readonly shoots: List<Shoot>, pub readonly cuts: List<Cut> =
   claim every i, shoot in @shoots { shoot.is_trunk() == (i == 0) }
   // The speaker knows a shoot only by its id, and gives a negative one to a note that has no shoot.
   claim have_own_ids(@shoots)
+  // Each notched bud is on the tree, and has a free peg of its own to grow to.
+  claim every bud in @notches { @shoots.has(bud.parent) and is_free(bud.peg(), @shoots) }
+  claim have_own_pegs(@notches)
+
+spec fn have_own_pegs(buds: [Bud]) -> Bool {
+  every later in 0..buds.size {
+    every earlier in 0..later { buds[earlier].peg() != buds[later].peg() }
+  }
+}
 
 spec fn have_own_ids(shoots: [Shoot]) -> Bool {
   every later in 0..shoots.size {
@@ -51,7 +71,7 @@ spec fn fit_on_wall(shoots: [Shoot]) -> Bool {
 }
 
 pub fn Tree.new() -> Tree {
-  claim result.shoots.size == 1 and result.cuts.is_empty()
+  claim result.shoots.size == 1 and result.cuts.is_empty() and result.notches.is_empty()
 
   Tree { shoots: [Shoot { id: 0, route: [:up], born: 1 }] }
 }
@@ -59,7 +79,9 @@ pub fn Tree.new() -> Tree {
 // The tree that has just these shoots, or none if they don't make one. They have to be in an order
 // that they could have sprouted in.
 pub fn Tree.of(shoots: [Shoot]) -> Tree? {
-  claim if result is some(tree) { tree.shoots == shoots and tree.cuts.is_empty() }
+  claim if result is some(tree) {
+    tree.shoots == shoots and tree.cuts.is_empty() and tree.notches.is_empty()
+  }
 
   if shoots.is_empty() or share_a_peg(shoots) { return none }
   for i, shoot in shoots {
@@ -94,7 +116,7 @@ pub fn Tree.has_room_at(self, peg: Peg) -> Bool {
   peg.is_on_wall() and not @shoots.any(shoot => shoot.tip() == peg)
 }
 
-// Adds one shoot at the tip of `parent`.
+// Adds one shoot at the tip of `parent`. A notch for that peg is used up.
 pub fn Tree.sprout(edit self, parent: Shoot, heading: Heading, year: Int) {
   claim succeeds == old (@shoots.has(parent) and @has_room_at(parent.tip().toward(heading)))
   claim if fails { identical(self, old self) }
@@ -112,9 +134,10 @@ pub fn Tree.sprout(edit self, parent: Shoot, heading: Heading, year: Int) {
   if not @has_room_at(peg) { fail Refusal.peg_taken }
   id = (@shoots.map(shoot => shoot.id).max() else 0) + 1
   @shoots.push(Shoot { id, route: parent.route + [heading], born: year })
+  @notches = @notches.filter(bud => bud.peg() != peg)
 }
 
-// Cuts a branch off at its fork. Any earlier cuts on that branch go with it.
+// Cuts a branch off at its fork. Any earlier cuts and notches on that branch go with it.
 pub fn Tree.prune(edit self, base: Shoot) {
   claim fails == base.is_trunk()
   claim if fails { identical(self, old self) }
@@ -123,10 +146,14 @@ pub fn Tree.prune(edit self, base: Shoot) {
   }
 
   claim if succeeds and (old @shoots).has(base) { records_cut(self, old self, base) }
+  claim if succeeds {
+    @notches == (old @notches).filter(bud => not bud.parent.is_in_branch(base))
+  }
 
   if base.is_trunk() { fail Refusal.keeps_trunk }
   @shoots = @shoots.filter(shoot => not shoot.is_in_branch(base))
   @cuts = @cuts.filter(cut => not cut.from.is_in_branch(base))
+  @notches = @notches.filter(bud => not bud.parent.is_in_branch(base))
   if @shoots.first_where(shoot => base.is_child_of(shoot)) is some(from) {
     @cuts.push(Cut { from, heading: base.heading() })
   }
@@ -148,10 +175,38 @@ pub fn Tree.recall_cut(edit self, cut: Cut) {
   @cuts.push(cut)
 }
 
-pub fn Tree.forget_cuts(edit self) { @cuts.clear() }
+pub fn Tree.forget_cuts_and_notches(edit self) {
+  @cuts.clear()
+  @notches.clear()
+}
+
+pub fn Tree.notch(edit self, bud: Bud) {
+  claim succeeds == old @can_notch(bud)
+  claim if fails { identical(self, old self) } else { @notches == old @notches + [bud] }
+  claim @shoots == old @shoots and @cuts == old @cuts
+
+  if not @shoots.has(bud.parent) { fail NotchRefusal.no_such_shoot }
+  if not bud.peg().is_on_wall() { fail NotchRefusal.off_the_wall }
+  if not @has_room_at(bud.peg()) { fail NotchRefusal.peg_taken }
+  if @notches.any(other => other.peg() == bud.peg()) { fail NotchRefusal.peg_notched }
+  @notches.push(bud)
+}
+
+pub spec fn Tree.can_notch(self, bud: Bud) -> Bool {
+  @shoots.has(bud.parent)
+    and is_free(bud.peg(), @shoots)
+    and every other in @notches { other.peg() != bud.peg() }
+}
+
+pub fn Tree.remove_notch(edit self, bud: Bud) {
+  claim @notches == (old @notches).filter(other => other != bud)
+  claim @shoots == old @shoots and @cuts == old @cuts
+
+  @notches = @notches.filter(other => other != bud)
+}
 
 // Bends a shoot to another heading. What grows from it moves along, and keeps its own headings. So
-// do the cuts that were made from any of that wood.
+// do the cuts and the notches that were made on any of that wood.
 pub fn Tree.tie(edit self, base: Shoot, heading: Heading) {
   claim succeeds == old @fits_tie(base, heading)
   claim if fails { identical(self, old self) }
@@ -160,8 +215,22 @@ pub fn Tree.tie(edit self, base: Shoot, heading: Heading) {
   moved = @shoots.map(shoot => shoot.after_tie(base, heading))
   if not moved.all(shoot => shoot.tip().is_on_wall()) { fail Refusal.off_the_wall }
   if share_a_peg(moved) { fail Refusal.peg_taken }
+  carried = @notches.map(bud => Bud { ..bud, parent: bud.parent.after_tie(base, heading) })
+  @notches = with_own_pegs(carried, moved)
   @shoots = moved
   @cuts = @cuts.map(cut => Cut { ..cut, from: cut.from.after_tie(base, heading) })
+}
+
+// Those of the buds whose pegs are on the wall, and are neither a shoot's nor an earlier bud's.
+fn with_own_pegs(buds: [Bud], shoots: [Shoot]) -> List<Bud> {
+  var kept = List<Bud>()
+  for bud in buds {
+    peg = bud.peg()
+    is_taken = shoots.any(shoot => shoot.tip() == peg) or kept.any(other => other.peg() == peg)
+    if peg.is_on_wall() and not is_taken { kept.push(bud) }
+  }
+
+  kept
 }
 
 pub spec fn Tree.fits_tie(self, base: Shoot, heading: Heading) -> Bool {

@@ -1,4 +1,6 @@
-import ./sketches { cut_words, named, scramble, sketch, words }
+import ./sketches {
+  bud_named, cut_words, named, notch_words, scramble, sketch, with_notches, words,
+}
 
 test "a new tree is one upright shoot, tied to the first wire" {
   expect words(Tree()) == "u"
@@ -71,4 +73,44 @@ test "a cut moves with its own shoot, and not with one that's tied into its plac
   expect cut_words(tree) == "u/u uR/l"
   tree.tie(named(tree, "u"), :up_left)
   expect cut_words(tree) == "l/u lR/l"
+}
+
+test "a notch is refused if its peg is off the wall, has a shoot or is another notch's" {
+  var tree = with_notches(sketch("uu ur uR uRR uRRR uRRRR uRRRRR"), "uru")
+  expect tree.notch(bud_named(tree, "uRRRRRR")) fails NotchRefusal.off_the_wall
+  expect tree.notch(bud_named(tree, "uRl")) fails NotchRefusal.peg_taken
+  expect tree.notch(bud_named(tree, "uur")) fails NotchRefusal.peg_notched
+  expect notch_words(tree) == "uru"
+}
+
+test "notches are kept in order, until they're removed or their shoots are cut away" {
+  var tree = with_notches(sketch("uu ul uuu"), "uuur ulL uR uuR uL")
+  tree.remove_notch(bud_named(tree, "uR"))
+  expect notch_words(tree) == "uuur ulL uuR uL"
+  tree.prune(named(tree, "uu"))
+  expect notch_words(tree) == "ulL uL"
+}
+
+test "a notch moves with its shoot in a tie, and keeps its heading" {
+  var tree = with_notches(sketch("ur uru"), "urul uL urR")
+  tree.tie(named(tree, "ur"), :right)
+  expect notch_words(tree) == "uRul uL uRR"
+}
+
+test "a tie forgets a notch whose peg it leaves off the wall or taken" {
+  var tall = with_notches(sketch("uR uRu uRuu uRuuu uRuuuu"), "uRuuuuu uRuuuuL")
+  tall.tie(named(tall, "uR"), :up)
+  expect notch_words(tall) == "uuuuuuL"
+
+  // The tied shoot takes one notch's peg, and carries another's onto the trunk.
+  var tree = with_notches(sketch("ur"), "uR urL uL")
+  tree.tie(named(tree, "ur"), :right)
+  expect notch_words(tree) == "uL"
+}
+
+test "of two notches that a tie brings to one peg the earlier stays, whichever of them moved" {
+  (made, kept) = each(("url uu", "uRl"), ("uu url", "uu"))
+  var tree = with_notches(sketch("ur"), made)
+  tree.tie(named(tree, "ur"), :right)
+  expect notch_words(tree) == kept
 }
