@@ -2,7 +2,7 @@
 import ./growth
 import ./motif { Motif, first_motif }
 import ./room { has_room_for }
-import ./tree { Shoot, Tree, is_after_tie, records_cut }
+import ./tree { Bud, NotchRefusal, Shoot, Tree, is_after_tie, records_cut }
 import ./tuning { Variety }
 import ./wall { Heading }
 
@@ -15,6 +15,7 @@ pub table Tempo | label: Str | tick_ms: F64 {
 // How many years a life has at most, counting today.
 pub const most_years = 20
 
+// The coming season has a unit of vigor for every notch.
 pub data Garden {
   tree: Tree = Tree(),
   year: Int = 1,
@@ -23,7 +24,7 @@ pub data Garden {
   motif: Motif = first_motif,
   variety: Variety = :comice,
   tempo: Tempo = :andante,
-}
+} where tree.notches.size <= growth.vigor(year)
 
 // The garden a year from now, or none if the wall has no room for all of the season's growth.
 pub fn Garden.after_season(self) -> Garden? {
@@ -46,6 +47,7 @@ pub fn Garden.after_season(self) -> Garden? {
     next.past.size == kept + 1
       and next.past[..kept] == @past[@past.size - kept..]
       and next.past[kept].shoots == @tree.shoots
+      and next.past[kept].notches.is_empty()
   }
 
   tree = try growth.grown(@tree, @year)
@@ -80,9 +82,34 @@ pub fn Garden.after_cut(self, base: Shoot) -> Garden {
   }
 
   claim if succeeds and @tree.shoots.has(base) { records_cut(result.tree, @tree, base) }
+  claim if succeeds {
+    result.tree.notches == @tree.notches.filter(bud => not bud.parent.is_in_branch(base))
+  }
 
   var tree = copy @tree
   tree.prune(base)
+  Garden { ..self, tree }
+}
+
+// Notches the bud, or takes its notch away if it has one.
+pub fn Garden.after_notch(self, bud: Bud) -> Garden {
+  spec is_notched = @tree.notches.has(bud)
+  spec has_vigor = @tree.notches.size < growth.vigor(@year)
+  claim succeeds == (is_notched or @tree.can_notch(bud) and has_vigor)
+  claim if succeeds {
+    result.tree.notches
+      == if is_notched { @tree.notches.filter(it => it != bud) } else { @tree.notches + [bud] }
+  }
+
+  claim if succeeds {
+    result.tree.shoots == @tree.shoots
+      and result.tree.cuts == @tree.cuts
+      and identical(result, Garden { ..self, tree: result.tree })
+  }
+
+  var tree = copy @tree
+  if tree.notches.has(bud) { tree.remove_notch(bud) } else { tree.notch(bud) }
+  if growth.spare_vigor(tree, @year) < 0 { fail NotchRefusal.no_vigor_left }
   Garden { ..self, tree }
 }
 
@@ -100,7 +127,14 @@ pub fn Garden.forecast(self) -> List<Shoot> {
   next.tree.shoots[@tree.shoots.size..]
 }
 
+// The shoots that the notched buds will grow into. They start the forecast, if there is one.
+pub fn Garden.notched(self) -> List<Shoot> {
+  growth.after_notches(@tree, @year).shoots[@tree.shoots.size..]
+}
+
 // Those of the forecast's shoots that the year's cuts would wake.
 pub fn Garden.woken(self) -> List<Shoot> {
-  growth.after_waking(@tree, @year).shoots[@tree.shoots.size..]
+  notched = growth.after_notches(@tree, @year)
+  spare = growth.spare_vigor(@tree, @year)
+  growth.after_waking(notched, @year, spare).shoots[notched.shoots.size..]
 }

@@ -135,18 +135,39 @@ fn woken_bud(tree: Tree, cut: Cut, year: Int) -> Bud? {
   choices.max_by(bud => (bud.parent.route.size, pull(tree, bud, year)))
 }
 
-// The tree partway through the season that ends `year`, when its cuts have been served.
-pub fn after_waking(tree: Tree, year: Int) -> Tree {
-  claim tree.shoots.size <= result.shoots.size <= tree.shoots.size + vigor(year)
+// The tree early in the season that ends `year`, when its notched buds have grown.
+pub fn after_notches(tree: Tree, year: Int) -> Tree {
+  claim result.shoots.size == tree.shoots.size + tree.notches.size
+  claim result.shoots[..tree.shoots.size] == tree.shoots and result.cuts == tree.cuts
+  claim every i in tree.shoots.size..result.shoots.size { result.shoots[i].born == year + 1 }
+  claim every i, bud in tree.notches { grew_from(result.shoots[tree.shoots.size + i], bud) }
+
+  var growing = copy tree
+  for bud in tree.notches { grow(edit growing, bud, year + 1) }
+  growing
+}
+
+pub spec fn grew_from(shoot: Shoot, bud: Bud) -> Bool {
+  shoot.is_child_of(bud.parent) and shoot.heading() == bud.heading and shoot.tip() == bud.peg()
+}
+
+// The units of vigor that the notches leave, since each takes one.
+pub fn spare_vigor(tree: Tree, year: Int) -> Int { vigor(year) - tree.notches.size }
+
+// The tree partway through the season that ends `year`, when its cuts have been served from this
+// many spare units.
+pub fn after_waking(tree: Tree, year: Int, spare: Int) -> Tree {
+  require spare >= 0
+  claim tree.shoots.size <= result.shoots.size <= tree.shoots.size + spare
   claim result.shoots[..tree.shoots.size] == tree.shoots
   claim every i in tree.shoots.size..result.shoots.size { result.shoots[i].born == year + 1 }
-  claim serves_cuts(tree, vigor(year), tree.cuts.size, result.shoots)
+  claim serves_cuts(tree, spare, tree.cuts.size, result.shoots)
 
-  var growing = copy tree, units = vigor(year)
+  var growing = copy tree, units = spare
   for turn, cut in tree.cuts {
-    invariant 0 <= units and growing.shoots.size + units == tree.shoots.size + vigor(year)
-    invariant units <= vigor(year) and growing.shoots[..tree.shoots.size] == tree.shoots
-    invariant growing.cuts == tree.cuts and serves_cuts(tree, vigor(year), turn, growing.shoots)
+    invariant 0 <= units and growing.shoots.size + units == tree.shoots.size + spare
+    invariant units <= spare and growing.shoots[..tree.shoots.size] == tree.shoots
+    invariant growing.cuts == tree.cuts and serves_cuts(tree, spare, turn, growing.shoots)
     invariant every i in tree.shoots.size..growing.shoots.size {
       growing.shoots[i].born == year + 1
     }
@@ -159,8 +180,8 @@ pub fn after_waking(tree: Tree, year: Int) -> Tree {
     prove growing.shoots[earlier.size].is_child_of(bud.parent)
     prove growing.shoots[earlier.size].heading() == bud.heading
     prove last_was_woken(cut, tree.cuts, growing.shoots)
-    prove serves_cuts(tree, vigor(year), turn + 1, growing.shoots) by {
-      unfold serves_cuts(tree, vigor(year), turn + 1, growing.shoots) 1
+    prove serves_cuts(tree, spare, turn + 1, growing.shoots) by {
+      unfold serves_cuts(tree, spare, turn + 1, growing.shoots) 1
     }
 
     units -= 1
@@ -169,10 +190,11 @@ pub fn after_waking(tree: Tree, year: Int) -> Tree {
   growing
 }
 
-// The tree after the season that ends `year`. The year's cuts each wake a bud, earliest first, and
-// then each unit that's left goes in turn to the strongest bud. If the wall runs out of room first
-// there's no such tree, since no vigor may be left over.
+// The tree after the season that ends `year`. The notched buds grow, then the year's cuts each wake
+// a bud, earliest first, and then each unit that's left goes in turn to the strongest bud. If the
+// wall runs out of room first there's no such tree, since no vigor may be left over.
 pub fn grown(tree: Tree, year: Int) -> Tree? {
+  require tree.notches.size <= vigor(year)
   claim (result is none) == not has_room_for(vigor(year), tree)
   claim if result is some(after) {
     after.shoots.size == tree.shoots.size + vigor(year)
@@ -180,16 +202,23 @@ pub fn grown(tree: Tree, year: Int) -> Tree? {
       and every i in tree.shoots.size..after.shoots.size { after.shoots[i].born == year + 1 }
   }
 
-  // The cuts are served before anything else grows, and none waits for another year. Each unit
-  // that they leave goes to the strongest bud.
+  // The notched buds grow before anything else, and no notch outlasts the season.
   claim if result is some(after) {
-    after.cuts.is_empty() and any size in tree.shoots.size..=after.shoots.size {
-      serves_cuts(tree, vigor(year), tree.cuts.size, after.shoots[..size])
+    after.notches.is_empty()
+      and every i, bud in tree.notches { grew_from(after.shoots[tree.shoots.size + i], bud) }
+  }
+
+  // The cuts are served next, and none waits for another year. Each unit that they leave goes to
+  // the strongest bud.
+  claim if result is some(after) {
+    notched = after_notches(tree, year)
+    after.cuts.is_empty() and any size in notched.shoots.size..=after.shoots.size {
+      serves_cuts(notched, vigor(year) - tree.notches.size, tree.cuts.size, after.shoots[..size])
         and shares_the_rest(size, after.shoots)
     }
   }
 
-  var growing = after_waking(tree, year)
+  var growing = after_waking(after_notches(tree, year), year, spare_vigor(tree, year))
   units = vigor(year) - (growing.shoots.size - tree.shoots.size)
   spec served = growing.shoots
   for spent in 0..units {

@@ -1,6 +1,7 @@
 import ./garden { Garden }
 import ./label
-import ./sketches { named, scramble, sketch, word, words }
+import ./sketches { bud_named, named, notch_words, scramble, sketch, with_notches, word, words }
+import ./tree { NotchRefusal }
 
 // The shoots that the season would add, in the order that they grow.
 fn new_growth(tree: Tree, year: Int) -> Text {
@@ -60,6 +61,27 @@ test "a woken bud may take the peg of a cut shoot, if it comes from another fork
   expect new_growth(tree, 1).starts_with("uRl ")
 }
 
+test "notched buds grow first, in the order of their notches, and each takes a unit" {
+  expect new_growth(with_notches(Tree(), "uR"), 1) == "uR uu ul"
+  expect new_growth(with_notches(Tree(), "uR ur uL"), 1) == "uR ur uL"
+  expect grown(with_notches(Tree(), "uR"), 1)?.notches == []
+}
+
+test "a cut is served from what the notches leave, and goes without if that's nothing" {
+  var tree = sketch("uu ul ull")
+  for name in ["ull", "uu"] { tree.prune(named(tree, name)) }
+  expect new_growth(with_notches(tree, "uu ull"), 1) == "uu ull ulu"
+  expect new_growth(with_notches(tree, "uu ull uR"), 1) == "uu ull uR"
+}
+
+test "a notch is refused once every unit of the season has one, until one is taken away" {
+  garden = Garden { tree: with_notches(Tree(), "uL ul uu") }
+  (fourth, second) = (bud_named(garden.tree, "uR"), bud_named(garden.tree, "ul"))
+  expect garden.after_notch(fourth) fails NotchRefusal.no_vigor_left
+  expect notch_words(garden.after_notch(second).after_notch(fourth).tree) == "uL uu uR"
+  expect Garden { ..garden, year: 2 }.after_notch(fourth).tree.notches.size == 4
+}
+
 test "an untended tree spends 3, 4 and then 5 units a year, until the wall is too full" {
   var tree = Tree(), sizes = List<Int>()
   for year in 1..=20 {
@@ -95,9 +117,15 @@ test "a season is refused only when too few pegs can be reached" (choices: List<
   }
 }
 
-// A slow model of cuts and seasons. It keeps its own list of the year's cuts, each as the id of the
-// shoot that it was made from and the heading of the one that it took.
-data Model { tree: Tree = Tree(), year: Int = 1, cuts: List<(Int, Heading)> = [] }
+// A slow model of cuts, notches and seasons. It keeps its own list of the year's cuts, each as the
+// id of the shoot that it was made from and the heading of the one that it took. Its notches are a
+// shoot's id and a heading too, and its tree is never notched.
+data Model {
+  tree: Tree = Tree(),
+  year: Int = 1,
+  cuts: List<(Int, Heading)> = [],
+  notches: List<(Int, Heading)> = [],
+}
 
 fn Model.parent(self, shoot: Shoot) -> Shoot? { @tree.shoot_at(shoot.fork()) }
 
@@ -105,6 +133,28 @@ fn Model.cut(edit self, shoot: Shoot) {
   @cuts.push(((@parent(shoot) else return).id, shoot.heading()))
   @tree.prune(shoot)
   @cuts = @cuts.filter(cut => @tree.shoot(cut.0) is not none)
+  @forget_notches()
+}
+
+fn Model.peg_of(self, notch: (Int, Heading)) -> Peg? { @tree.shoot(notch.0)?.tip().toward(notch.1) }
+
+// Keeps the notches that still have a shoot, a free peg of their own and a unit of vigor.
+fn Model.forget_notches(edit self) {
+  pegs = @notches.map(notch => @peg_of(notch))
+  for place in reverse 0..pegs.size {
+    is_sound = pegs[place] is some(peg) and @tree.has_room_at(peg) and pegs.find(peg) == place
+    if not is_sound or place >= vigor(@year) { _ = @notches.remove(place) }
+  }
+}
+
+fn Model.press_notch(edit self, notch: (Int, Heading)) {
+  if @notches.find(notch) is some(place) {
+    _ = @notches.remove(place)
+  } else {
+    @notches.push(notch)
+  }
+
+  @forget_notches()
 }
 
 fn Model.free_buds(self, parent: Shoot) -> List<Bud> {
@@ -124,8 +174,12 @@ fn Model.choices_below(self, id: Int) -> List<Bud> {
 
 fn Model.after_season(self) -> Model? {
   var model = copy self, served = 0
-  for _ in 0..vigor(@year) {
+  for unit in 0..vigor(@year) {
     var choices = List<Bud>()
+    if @notches.get(unit) is some((id, heading)) {
+      choices.push(Bud { parent: try @tree.shoot(id), heading })
+    }
+
     while choices.is_empty() and served < @cuts.size {
       choices = model.choices_below(@cuts[served].0)
       served += 1
@@ -143,7 +197,7 @@ fn Model.after_season(self) -> Model? {
 }
 
 // A shoot is picked by counting back from the newest, so that many cuts are small.
-type Tending = cut(u8) | tie(u8, Heading) | reload
+type Tending = cut(u8) | tie(u8, Heading) | notch(u8, Heading) | reload
 type Age = Int where 0 <= it <= 13
 type Chores = List<Tending> where it.size <= 12
 type Years = List<Chores> where it.size <= 4
@@ -161,6 +215,14 @@ fn tend(edit garden: Garden, edit model: Model, tending: Tending) {
       at = size - 1 - Int(pick) % size
       garden = garden.after_tie(garden.tree.shoots[at], heading) catch _ { return }
       model.tree.tie(copy model.tree.shoots[at], heading)
+      model.forget_notches()
+    }
+    :notch(pick, heading) => {
+      at = size - 1 - Int(pick) % size
+      model.press_notch((model.tree.shoots[at].id, heading))
+      garden = garden.after_notch(Bud { parent: garden.tree.shoots[at], heading }) catch _ {
+        return
+      }
     }
     :reload => garden = label.read(label.write(garden)) else panic("it couldn't be read")
   }
@@ -170,7 +232,12 @@ test "however a tree is tended, a season grows what the model does" (age: Age, y
   set_time_limit(120s)
   var garden = Garden {}, model = Model {}
   for chores in List.filled(age, List<Tending>()) + years {
-    for tending in chores { tend(edit garden, edit model, tending) }
+    for tending in chores {
+      tend(edit garden, edit model, tending)
+      expect garden.notched().map(shoot => some(shoot.tip()))
+        == model.notches.map(notch => model.peg_of(notch))
+    }
+
     dotted = garden.forecast().map(word)
     expected = model.after_season() else model
     expect dotted == expected.tree.shoots[model.tree.shoots.size..].map(word)

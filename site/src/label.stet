@@ -9,14 +9,18 @@
 // If any cuts are waiting for the season, they're a sixth part, such as ".0r-1u". Each is the place
 // of the shoot that it was made from, and the letter of the one that it took.
 //
+// If any buds are notched, they're the last part, such as ".n0L-3u". After the n, each is the place
+// of its shoot and the letter of its heading. Both lists have the earliest first.
+//
 // An older label, such as "2.comice.andante.0x12.u-0u2-0L2", has neither word, and lists its
 // shoots. The trunk is just its heading's letter. Each other shoot is its parent's place in the
 // list, its letter, and the year in which it grew.
 import ./changes
 import ./garden { Garden, Tempo, most_years }
+import ./growth { spare_vigor }
 import ./life { past_from_ages }
 import ./motif { Degree, Motif }
-import ./tree { Cut, Tree }
+import ./tree { Bud, Cut, Shoot, Tree }
 import ./tuning { Variety }
 import ./wall { Heading, peg_count }
 
@@ -31,9 +35,11 @@ const ending = ".end"
 pub fn write(garden: Garden) -> Text {
   steps = garden.motif.steps.map(step => if step is some(degree) { "{degree}" } else { "x" })
   life = write_life(garden)
-  cuts = garden.tree.cuts.map(cut => write_cut(cut, garden.tree))
+  cuts = garden.tree.cuts.map(cut => write_mark(cut.from, cut.heading, garden.tree))
+  notches = garden.tree.notches.map(bud => write_mark(bud.parent, bud.heading, garden.tree))
   "{opening}{garden.year}.{garden.variety.name}.{garden.tempo.name}.{steps.join("")}.{life}"
     + (if cuts.is_empty() { "" } else { ".{cuts.join("-")}" })
+    + (if notches.is_empty() { "" } else { ".n{notches.join("-")}" })
     + ending
 }
 
@@ -47,9 +53,10 @@ fn write_life(garden: Garden) -> Text {
   "{text}y{changes.write(before.value, garden.tree, garden.year)}"
 }
 
-fn write_cut(cut: Cut, tree: Tree) -> Text {
-  from = tree.shoots.find(cut.from) else panic("a cut's shoot is on the tree")
-  "{from}{cut.heading.letter}"
+// A cut or a notch.
+fn write_mark(shoot: Shoot, heading: Heading, tree: Tree) -> Text {
+  place = tree.shoots.find(shoot) else panic("a cut's or a notch's shoot is on the tree")
+  "{place}{heading.letter}"
 }
 
 // Only a tree's own methods can make one, so no text can describe one that breaks its rules.
@@ -60,10 +67,13 @@ pub fn read(text: Str) -> Garden? {
   [year_text, variety, tempo, steps, life, ..] = parts else return none
   year = try year_text.parse_digits(10)
   if not 1 <= year <= last_year { return none }
-  if parts.size > 6 { return none }
+  notches = if rest is none { none } else { parts[5..].last()?.strip_prefix("n") }
+  cuts = parts[5..parts.size - (if notches is none { 0 } else { 1 })]
+  if cuts.size > 1 { return none }
   (past, tree) = try if rest is none { read_older_life(life, year) } else { read_life(life, year) }
+  pruned = if cuts is [marks] { try with_cuts(tree, marks) } else { tree }
   Garden {
-    tree: if parts.get(5) is some(cuts) { try with_cuts(tree, cuts) } else { tree },
+    tree: if notches is some(marks) { try with_notches(pruned, marks, year) } else { pruned },
     year,
     past,
     motif: try read_motif(steps),
@@ -128,11 +138,24 @@ fn with_cuts(take tree: Tree, text: Str) -> Tree? {
   // Each cut took at least one shoot, and all of those were on the wall when the year began.
   if tree.shoots.size + words.size > peg_count { return none }
   for word in words {
-    at = try word.bytes.find_where(byte => not byte.is_digit())
-    [letter] = word.bytes[at..] else return none
-    from = copy try tree.shoots.get(try word[..at].parse_digits(10))
-    tree.recall_cut(Cut { from, heading: try Heading.from_letter(letter) }) catch _ { return none }
+    (from, heading) = try read_mark(word, tree)
+    tree.recall_cut(Cut { from, heading }) catch _ { return none }
   }
 
   tree
+}
+
+fn with_notches(take tree: Tree, text: Str, year: Int) -> Tree? {
+  for word in text.split('-') {
+    (parent, heading) = try read_mark(word, tree)
+    tree.notch(Bud { parent, heading }) catch _ { return none }
+  }
+
+  if spare_vigor(tree, year) < 0 { none } else { tree }
+}
+
+fn read_mark(word: Str, tree: Tree) -> (Shoot, Heading)? {
+  at = try word.bytes.find_where(byte => not byte.is_digit())
+  [letter] = word.bytes[at..] else return none
+  (try tree.shoots.get(try word[..at].parse_digits(10)), try Heading.from_letter(letter))
 }

@@ -1,6 +1,6 @@
 import random
 import ./forms { Form }
-import ./sketches { Act, after, cut_words, words }
+import ./sketches { Act, after, cut_words, notch_words, words }
 import ./tree { Shoot }
 
 test "a garden reads back as it was written" (
@@ -127,6 +127,37 @@ test "a label can have a cut for each peg but the trunk's" {
   expect read("2.comice.andante.0312.u.0u{"-0u".repeat(64)}")?.tree.cuts.size == 65
 }
 
+test "a label lists its notches in order, after any cuts" {
+  (marks, cuts) = each(("n1u-0L", ""), ("0r.n1u-0L", "u/r"))
+  text = "life.2.comice.andante.0312.yyu0.{marks}.end"
+  garden = read(text) else panic("it couldn't be read")
+  expect notch_words(garden.tree) == "uuu uL" and cut_words(garden.tree) == cuts
+  expect write(garden) == text
+}
+
+test "a notch that couldn't have been made is refused" {
+  expect read("life.2.comice.andante.0312.yyu0.n0L-0R-0l-0r.end")?.tree.notches.size == 4
+  marks = each(
+    "n",
+    "n0",
+    "n0L-",
+    "n2u",
+    "n0u",
+    "n0L-0L",
+    "n0r-1R",
+    "n0L-0R-0l-0r-1u",
+    "n0L.0r",
+    "n0L.n0R",
+    "0r.0l.n0L",
+    ".n0L",
+  )
+  expect read("life.2.comice.andante.0312.yyu0.{marks}.end") is none
+  expect read("life.6.comice.andante.0312.yu0u1u2u3u4.n5u.end") is none
+
+  // An older label has no ending, so one with notches could be cut short and not be refused.
+  expect read("2.comice.andante.0312.u-0u2.n0L") is none
+}
+
 test "a tree that couldn't have grown is refused" {
   shoots = each(
     "",
@@ -190,7 +221,7 @@ test "a label is refused for a bad year, variety or motif" {
 
 test "no damage to a label causes a panic" (position: u8, inserted: Text) {
   older = "3.bosc.allegro.0x12.r-0u2-0L2-1l3" + each("", ".1r-0R")
-  whole = each(older, renewed(older) else "")
+  whole = each(older, renewed(older) else "", "life.2.bosc.allegro.0x12.yyu0.0r.n1u-0L.end")
   at = Int(position) % whole.size
   damaged = read(whole[..at] + inserted + whole[at + 1..])
   expect damaged is none or read(write(damaged else Garden {})) == damaged

@@ -58,7 +58,7 @@ pub fn with_notches(take tree: Tree, names: Str) -> Tree {
   tree
 }
 
-pub type Act = season | tie(u8, Heading) | cut(u8)
+pub type Act = season | tie(u8, Heading) | cut(u8) | notch(u8, Heading)
 
 // An act that's refused changes nothing.
 pub fn after(garden: Garden, act: Act) -> Garden {
@@ -69,5 +69,8 @@ pub fn after(garden: Garden, act: Act) -> Garden {
       garden
     }
     :cut(pick) => garden.after_cut(shoots[Int(pick) % shoots.size]) catch _ { garden }
+    :notch(pick, heading) => {
+      garden.after_notch(Bud { parent: shoots[Int(pick) % shoots.size], heading }) catch _ { garden }
+    }
   }
 }

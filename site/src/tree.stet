@@ -27,7 +27,7 @@ pub data Bud { parent: Shoot, heading: Heading }
 pub fn Bud.peg(self) -> Peg { @parent.tip().toward(@heading) }
 
 pub type Refusal = off_the_wall | peg_taken | keeps_trunk | no_such_shoot
-pub type NotchRefusal = off_the_wall | peg_taken | peg_notched | no_such_shoot
+pub type NotchRefusal = off_the_wall | peg_taken | peg_notched | no_vigor_left | no_such_shoot
 
 // The cuts and the notches are those made since the last season, earliest first.
 pub type Tree {
