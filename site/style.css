@@ -8,6 +8,7 @@
   --sap: #ffd77a;
   --bud: #c4ec8a;
   --woken: #ffb938;
+  --notch: #8fd8ff;
   --cut: #ff8f7a;
 }
 

@@ -113,6 +113,11 @@ pub fn Garden.after_notch(self, bud: Bud) -> Garden {
   Garden { ..self, tree }
 }
 
+pub fn Garden.refuses_notch(self, bud: Bud) -> Bool {
+  _ = @after_notch(bud) catch _ { return true }
+  false
+}
+
 pub fn Garden.seconds(self, ticks: Int) -> F64 { F64(ticks) * @tempo.tick_ms / 1000.0 }
 
 // The shoots that the coming season would add, in the order that they grow.

@@ -8,7 +8,7 @@ import ./label
 import ./player
 import ./shelf
 import ./speaker { Speaker }
-import ./tree { Refusal, Shoot }
+import ./tree { Bud, NotchRefusal, Refusal, Shoot }
 import ./wall { Heading }
 
 // The slot keeps a copy of any text that it can't read, before it saves over that.
@@ -36,6 +36,7 @@ pub live can_undo = @history.can_undo()
 pub live can_redo = @history.can_redo()
 
 pub live forecast = @garden.forecast()
+pub live notched = @garden.notched()
 pub live woken = @garden.woken()
 
 fn plot_of(own: Garden) -> Plot { Plot { shown: own, own } }
@@ -65,7 +66,7 @@ fn take_up_saved() {
   after_jump()
 }
 
-// Only the chosen shoot can be tied or cut, and none is chosen while the life plays.
+// Only the chosen shoot can be tied, notched or cut, and none is chosen while the life plays.
 tested claim if player.is_playing_life { @chosen is none }
 
 pub fn choose(id: Int?) {
@@ -134,6 +135,16 @@ pub fn prune() {
   @chosen_id = none
 }
 
+// Notches a bud of the chosen shoot, or takes its notch away. No note changes, so the loop goes on.
+pub fn notch(heading: Heading) {
+  parent = @chosen else return
+  next = @garden.after_notch(Bud { parent, heading }) catch refusal {
+    return toasts.show(reason_not_to_notch(refusal), kind: :warning)
+  }
+
+  keep(next)
+}
+
 pub fn step_back() {
   if not @history.undo(edit @plot) { return }
   after_jump()
@@ -164,4 +175,12 @@ table reason(refusal: Refusal) -> Str {
   :peg_taken     => "That branch would run into other wood. Tie or prune that first."
   :keeps_trunk   => "The trunk has to stay."
   :no_such_shoot => "That shoot is no longer on the tree."
+}
+
+table reason_not_to_notch(refusal: NotchRefusal) -> Str {
+  :off_the_wall  => "That bud would grow off the wall."
+  :peg_taken     => "That bud's peg already has a shoot. Tie or prune that first."
+  :peg_notched   => "Another notch already has that peg. Take that one away first."
+  :no_vigor_left => "Every unit of the season's vigor already has a notch. Take one away first."
+  :no_such_shoot => reason(:no_such_shoot)
 }

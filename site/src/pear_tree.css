@@ -40,6 +40,10 @@
 .woken .stem { stroke: var(--woken); stroke-opacity: 1; stroke-width: 4.5; }
 .woken .bud { fill: var(--woken); stroke: var(--woken); stroke-width: 5; stroke-linejoin: round; }
 
+/* A notched bud has a shape of its own, and its stem has dashes. */
+.notched .stem { stroke: var(--notch); stroke-opacity: 1; stroke-width: 4; stroke-dasharray: 7 10; }
+.notched .bud { fill: var(--notch); stroke: var(--notch); stroke-width: 2; stroke-linejoin: round; }
+
 @media (prefers-reduced-motion: reduce) {
   .sprouting, .blossom, .pear { animation: none; }
   .wood, .sheen {

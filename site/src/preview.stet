@@ -25,13 +25,18 @@ pub live shown = if @move is some(:tie(_)) and @outcome is some(tied) { tied } e
 
 pub live doomed: Shoot? = if @move == :cut { gardener.chosen } else { none }
 
-pub live forecast: List<Shoot> = if player.is_playing_life {
-  []
-} else {
-  @outcome?.forecast() else gardener.forecast
-}
-
+live forecast = @outcome?.forecast() else gardener.forecast
+pub live notched = @outcome?.notched() else gardener.notched
 pub live woken = @outcome?.woken() else gardener.woken
+
+// A wall that's too full for a season has no forecast, but its notches still wait for one.
+pub live dotted: List<Shoot> = if player.is_playing_life {
+  []
+} else if @forecast.is_empty() {
+  @notched
+} else {
+  @forecast
+}
 
 fn outcome_of(move: Move?) -> Garden? {
   shoot = try gardener.chosen

@@ -1,5 +1,5 @@
 /* The card keeps its height when it's empty, so that nothing below it jumps. */
-.shoot-card { min-height: 13rem; }
+.shoot-card { min-height: 14.75rem; }
 
 .tips { display: grid; gap: 0.5rem; margin: 0; padding: 0; color: var(--muted-foreground); }
 .tips li { display: flex; gap: 0.6rem; margin: 0; font-size: 0.85rem; line-height: 1.35; }
@@ -11,11 +11,13 @@
 .facts dt { color: var(--muted-foreground); font-size: 0.8rem; }
 .facts dd { margin: 0; font-variant-numeric: tabular-nums; }
 
-.ties { display: flex; align-items: center; gap: 0.35rem; }
-.ties > span { margin-inline-end: 0.4rem; color: var(--muted-foreground); }
-.ties button { flex: 1; }
-.ties button span { display: flex; }
-.ties .blocked { opacity: 0.35; }
+.headings { display: flex; align-items: center; gap: 0.35rem; }
+.headings > span { flex: 0 0 2.8rem; color: var(--muted-foreground); }
+.headings button { flex: 1; }
+.headings button span { display: flex; }
+.blocked, .refused { opacity: 0.35; }
 .ties [aria-pressed="true"] { background: var(--sap); color: #2a1e08; }
+.notches [aria-pressed="false"] { color: var(--notch); }
+.notches [aria-pressed="true"] { background: var(--notch); color: #0b2230; }
 
 .prune:enabled { color: var(--cut); }

@@ -1,10 +1,10 @@
-// What the chosen shoot plays, and the buttons that tie or prune it.
+// What the chosen shoot plays, and the buttons that notch, tie or prune it.
 import icons { Icon }
 import ./gardener
 import ./growth { light_at, vigor }
 import ./preview
 import ./score { reaches_fork }
-import ./tree { Shoot }
+import ./tree { Bud, Shoot }
 import ./wall { Heading }
 import ./wording { name_of }
 
@@ -13,6 +13,7 @@ pub view ShootCard() {
     if gardener.chosen is some(shoot) {
       <h2>{name_of(shoot)}</h2>
       <Facts shoot={shoot}/>
+      <Notches shoot={shoot}/>
       <Ties shoot={shoot}/>
       <PruneButton shoot={shoot}/>
     } else {
@@ -56,9 +57,29 @@ view Facts(shoot: Shoot) {
   </dl>
 }
 
-// A tie that won't fit is dimmed, but can still be pressed to hear why.
+// A notch that would be refused is dimmed, but can still be pressed to hear why.
+view Notches(shoot: Shoot) {
+  <div class="headings notches" role="group" aria-label="Notch">
+    <span>"Notch"</span>
+    for heading in Heading.all {
+      bud = Bud { parent: shoot, heading }
+      <button
+        class="icon"
+        class.refused={gardener.garden.refuses_notch(bud)}
+        aria-label="Notch {heading.label}"
+        data-tip="Notch {heading.label}"
+        aria-pressed={gardener.garden.tree.notches.has(bud)}
+        on.click={gardener.notch(heading)}
+      >
+        <span style.rotate="{(Int(heading) - 2) * 45}deg"><Icon name={icons.navigation_2}/></span>
+      </button>
+    }
+  </div>
+}
+
+// So is a tie that won't fit.
 view Ties(shoot: Shoot) {
-  <div class="ties" role="group" aria-label="Tie">
+  <div class="headings ties" role="group" aria-label="Tie">
     <span>"Tie"</span>
     for heading in Heading.all {
       <button

@@ -18,7 +18,7 @@ pub view Stage() {
   <div class="stage">
     <Layer aria-hidden="true"><Scenery/></Layer>
     <Layer class="tree" aria-hidden="true">
-      <Forecast shoots={preview.forecast} woken={preview.woken}/>
+      <Forecast shoots={preview.dotted} notched={preview.notched} woken={preview.woken}/>
       <PearTree garden={preview.shown} limbs={@limbs} doomed={preview.doomed}/>
     </Layer>
     <Layer aria-hidden="true"><Sap limbs={@still_limbs}/></Layer>

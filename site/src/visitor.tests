@@ -2,6 +2,7 @@
 import test_tabs { BrowserTab, css, open_tab, role }
 
 pub const left_arm = "Slanting shoot on A3, 1 left"
+pub const right_arm = "Slanting shoot on A3, 1 right"
 pub const leader = "Upright shoot on A3, middle"
 pub const trunk = "Upright shoot on D3, middle"
 

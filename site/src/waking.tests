@@ -2,7 +2,9 @@
 import test_tabs { BrowserTab, css, open_tab, role }
 import ./listener { Listener }
 import ./speaker { Speaker }
-import ./visitor { after_seasons, choose, figures, forecast_pegs, leader, left_arm, trunk }
+import ./visitor {
+  after_seasons, choose, figures, forecast_pegs, leader, left_arm, right_arm, trunk,
+}
 
 with test_tabs, Speaker = Listener {}
 
@@ -18,8 +20,6 @@ const after_leader: List<Text> = [
 const pegs_after_leader: List<Text> = [
   "650.0 540.0", "470.0 90.0", "380.0 90.0", "110.0 90.0", "1010.0 90.0",
 ]
-
-const right_arm = "Slanting shoot on A3, 1 right"
 
 fn prune(tab: BrowserTab, name: Str) {
   choose(tab, name)
