@@ -79,6 +79,7 @@ aside p { margin: 0; }
 }
 
 @media (max-width: 36rem) {
+  .page > header { padding-block: 0.1rem 0.2rem; }
   h1 { font-size: 1rem; }
   .figures { order: 1; width: 100%; font-size: 0.85rem; }
   .tools { gap: 0; }

@@ -1,5 +1,5 @@
 // Notching buds on the page.
-import test_tabs { BrowserTab, css, open_tab, role, wait }
+import test_tabs { BrowserTab, css, open_blank_tab, open_tab, role, wait }
 import ./geometry { point_of }
 import ./listener { Listener }
 import ./speaker { Speaker }
@@ -237,4 +237,18 @@ test "notches change no note of the life, and none shows while it plays" {
 test "a link from before notches opens with none" {
   tab = open_tab("/?tree=life.5.comice.andante.0312.yyu0l0r0yu1l2r3u2yx1u7p1l5r6u5yR0u6u9l7r8.end")
   expect figures(tab).starts_with("Year 5, 15 shoots,") and notch_count(tab) == 0
+}
+
+test "on a phone the wall, Notch and Prune share the screen, even with a touch screen's tall buttons" {
+  tab = open_blank_tab()
+  if each(false, true) { tab.add_touch_screen() }
+  tab.resize(390, 800)
+  tab.visit("/?tree={each(1, 30)}.comice.allegro.031.u-0u1")
+  choose(tab, leader)
+  for part in [css("#tree"), css(".notches"), css(".prune")] {
+    box = tab.bounding_box(part)
+    expect 0.0 <= box.y and box.y + box.height <= 800.0
+  }
+
+  expect not tab.overflows_horizontally(css("html"))
 }

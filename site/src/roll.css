@@ -62,3 +62,9 @@ svg { display: block; width: 100%; height: 100%; }
 @media (max-width: 52rem) {
   figure { padding-inline: 0.75rem; }
 }
+
+/* A phone has a lower roll, so that Prune is on the same screen as the wall. */
+@media (max-width: 36rem) {
+  figure { padding-bottom: 0.4rem; }
+  .roll { height: 3.5rem; }
+}

@@ -12,7 +12,7 @@
 .facts dd { margin: 0; font-variant-numeric: tabular-nums; }
 
 .headings { display: flex; align-items: center; gap: 0.35rem; }
-.headings > span { flex: 0 0 2.8rem; color: var(--muted-foreground); }
+.headings > span { flex: 0 0 3rem; color: var(--muted-foreground); }
 .headings button { flex: 1; }
 .headings button span { display: flex; }
 .blocked, .refused { opacity: 0.35; }
@@ -21,3 +21,9 @@
 .notches [aria-pressed="true"] { background: var(--notch); color: #0b2230; }
 
 .prune:enabled { color: var(--cut); }
+
+/* A phone has less space between the rows, so that Prune is on the same screen as the wall. */
+@media (max-width: 36rem) {
+  section.shoot-card { gap: 0.3rem; padding-top: 0.35rem; }
+  .shoot-card h2 { font-size: 1.05rem; }
+}
