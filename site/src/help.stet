@@ -45,6 +45,18 @@ view Lessons() {
     "A tie or a season starts a new loop. A cut silences that branch at once, while the rest play on."
   </p>
   <p>
+    <strong>"Notching. "</strong>
+    "Choose a shoot and notch one of its five buds, and that bud grows next season, however low or "
+    "shaded it is. It needs a free peg of its own and takes one unit of vigor, so a season has no "
+    "more notches than units. Among the dotted shoots, a notched bud is a blue arrowhead. Press its "
+    "button again to take the notch away."
+  </p>
+  <p>
+    "A notch moves with its shoot in a tie, and keeps its heading. It's forgotten if that shoot is "
+    "cut away, or if a tie leaves its peg off the wall, taken, or an earlier notch's. None outlasts "
+    "the season."
+  </p>
+  <p>
     <strong>"Waking. "</strong>
     "Next season, each cut sends one unit of vigor to a bud on the shoot that it was made from, or "
     "else on the nearest shoot on the way down that has a bud with a free peg. A bud that would put "
@@ -52,9 +64,9 @@ view Lessons() {
     "Among the dotted shoots, a woken bud is solid gold."
   </p>
   <p>
-    "Cuts are served first, earliest first, while the vigor lasts, and none waits for another year. "
-    "The units that are left are shared as usual, and may put a cut shoot back. A cut moves with its "
-    "shoot in a tie, and is forgotten if that shoot is cut away."
+    "Cuts are served after any notches, earliest first, while the vigor lasts, and none waits for "
+    "another year. The units that are left are shared as usual, and may put a cut shoot back. A cut "
+    "moves with its shoot in a tie, and is forgotten if that shoot is cut away."
   </p>
   <p>
     <strong>"Its life. "</strong>

@@ -252,3 +252,15 @@ test "on a phone the wall, Notch and Prune share the screen, even with a touch s
 
   expect not tab.overflows_horizontally(css("html"))
 }
+
+test "the help explains notching and its limits" {
+  tab = open_tab("/")
+  tab.click("How it works")
+  phrases = [
+    "grows next season",
+    "no more notches than units",
+    "take the notch away",
+    "None outlasts",
+  ]
+  expect phrases.all(phrase => tab.has_text(css(".help"), phrase))
+}
