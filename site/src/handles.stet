@@ -139,7 +139,7 @@ view Rings(shoot: Shoot) {
 view Shears(limb: Limb) {
   live woken_after = gardener.garden.after_cut(limb.shoot).woken() catch _ { [] }
   live mark = cut_mark(limb.curve)
-  live place = shears_place(limb.curve, gardener.woken + @woken_after)
+  live place = shears_place(limb.curve, gardener.woken + @woken_after, gardener.notched)
 
   <path
     class="cut-mark"

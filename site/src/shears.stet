@@ -15,16 +15,19 @@ const clearance = shears_radius + 10.0
 pub fn cut_mark(curve: Curve) -> Point { curve.at(0.16) }
 
 // They go on the shoot's lower side. If they would hide one of the `woken` there, they go on its
-// other side, or else farther back or along.
-pub fn shears_place(curve: Curve, woken: [Shoot]) -> Point {
+// other side, or else farther back or along. Where that leaves a choice, they keep off the
+// `notched` too.
+pub fn shears_place(curve: Curve, woken: [Shoot], notched: [Shoot]) -> Point {
   along = curve.direction_at(0.5)
   below = along.sideways() * (if along.sideways().y < -0.3 { -offset } else { offset })
   anchors = [cut_mark(curve), cut_mark(curve) - along * 55.0, curve.at(0.75)]
   places = anchors.flat_map(anchor => [anchor + below, anchor - below])
-  stems = woken.flat_map(shoot => List.filled_by(21, i => curve_of(shoot).at(F64(i) / 20.0)))
-  places.max_by(place => min(distance(place, stems), clearance)) else panic("there are six places")
+  best = places.max_by(place => (room_at(place, woken), room_at(place, notched)))
+  best else panic("there are six places")
 }
 
-fn distance(place: Point, points: [Point]) -> F64 {
-  points.map(point => (point - place).length()).min() else clearance
+// How far a place is from the nearest of these stems. More than the clearance is no better.
+fn room_at(place: Point, shoots: [Shoot]) -> F64 {
+  stems = shoots.flat_map(shoot => List.filled_by(21, i => curve_of(shoot).at(F64(i) / 20.0)))
+  min(stems.map(point => (point - place).length()).min() else clearance, clearance)
 }

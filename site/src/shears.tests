@@ -11,7 +11,7 @@ fn expect_clear_shears(acts: [Act]) {
   for act in acts { garden = after(garden, act) }
   for shoot in garden.tree.shoots[1..] {
     woken = garden.woken() + garden.after_cut(shoot).woken()
-    place = shears_place(curve_of(shoot), woken)
+    place = shears_place(curve_of(shoot), woken, garden.notched())
     for bud in woken { expect gap(place, curve_of(bud)) > shears_radius + 5.0 }
 
     // A shoot's grip starts a quarter of the way along, and reaches 23 to each side.
@@ -33,4 +33,11 @@ test "the shears hide no woken bud, and are off the shoot that they would cut" (
 test "shears that are moved along a bent shoot are still off it" {
   tending: List<Act> = [:cut(15), :cut(16), :tie(18, :right), :cut(3), :season, :season, :cut(15)]
   expect_clear_shears(List.filled(3, Act.season) + tending)
+}
+
+test "the shears move off a notched bud" {
+  garden = after(after(Garden {}, :season), :notch(0, :right))
+  (leader, stem) = (curve_of(garden.tree.shoots[1]), curve_of(garden.notched()[0]))
+  expect gap(shears_place(leader, [], []), stem) < shears_radius + 5.0
+  expect gap(shears_place(leader, [], garden.notched()), stem) > shears_radius + 5.0
 }
