@@ -134,6 +134,12 @@ pub fn Garden.forecast(self) -> List<Shoot> {
 
 // The shoots that the notched buds will grow into. They start the forecast, if there is one.
 pub fn Garden.notched(self) -> List<Shoot> {
+  claim result.size == @tree.notches.size
+  claim every i, bud in @tree.notches { growth.grew_from(result[i], bud) }
+  claim if @after_season() is some(next) {
+    next.tree.shoots[..@tree.shoots.size + result.size] == @tree.shoots + result
+  }
+
   growth.after_notches(@tree, @year).shoots[@tree.shoots.size..]
 }
 

@@ -137,6 +137,11 @@ pub fn prune() {
 
 // Notches a bud of the chosen shoot, or takes its notch away. No note changes, so the loop goes on.
 pub fn notch(heading: Heading) {
+  claim Speaker.hush_all never called and end_loop never called
+  claim before keep(kept, _) {
+    old @chosen is some(shoot) and kept == (old @garden).after_notch(Bud { parent: shoot, heading })
+  }
+
   parent = @chosen else return
   next = @garden.after_notch(Bud { parent, heading }) catch refusal {
     return toasts.show(reason_not_to_notch(refusal), kind: :warning)

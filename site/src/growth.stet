@@ -141,9 +141,25 @@ pub fn after_notches(tree: Tree, year: Int) -> Tree {
   claim result.shoots[..tree.shoots.size] == tree.shoots and result.cuts == tree.cuts
   claim every i in tree.shoots.size..result.shoots.size { result.shoots[i].born == year + 1 }
   claim every i, bud in tree.notches { grew_from(result.shoots[tree.shoots.size + i], bud) }
+  claim if tree.notches.is_empty() { result == tree }
 
   var growing = copy tree
-  for bud in tree.notches { grow(edit growing, bud, year + 1) }
+  for turn, bud in tree.notches {
+    invariant growing.shoots.size == tree.shoots.size + turn and growing.cuts == tree.cuts
+    invariant growing.shoots[..tree.shoots.size] == tree.shoots and (turn > 0 or growing == tree)
+    invariant every i in 0..turn {
+      grew_from(growing.shoots[tree.shoots.size + i], tree.notches[i])
+    }
+
+    invariant every i in tree.shoots.size..growing.shoots.size {
+      growing.shoots[i].born == year + 1
+    }
+
+    invariant every i in turn..tree.notches.size { growing.has_room_at(tree.notches[i].peg()) }
+
+    grow(edit growing, bud, year + 1)
+  }
+
   growing
 }
 
@@ -205,6 +221,8 @@ pub fn grown(tree: Tree, year: Int) -> Tree? {
   // The notched buds grow before anything else, and no notch outlasts the season.
   claim if result is some(after) {
     after.notches.is_empty()
+      and after_notches(tree, year) returns _
+      and extends(after, after_notches(tree, year))
       and every i, bud in tree.notches { grew_from(after.shoots[tree.shoots.size + i], bud) }
   }
 
@@ -249,7 +267,7 @@ fn grow(edit tree: Tree, bud: Bud, year: Int) {
   proved require tree.shoots.has(bud.parent) and tree.has_room_at(bud.peg())
   spec size = old tree.shoots.size
   claim tree.shoots.size == size + 1 and tree.shoots[..size] == old tree.shoots
-  claim tree.shoots[size].is_child_of(bud.parent) and tree.shoots[size].heading() == bud.heading
+  claim grew_from(tree.shoots[size], bud)
   claim tree.shoots[size].born == year and tree.cuts == old tree.cuts
 
   tree.sprout(bud.parent, bud.heading, year) catch _ { panic("a bud has room to grow") }

@@ -5,7 +5,7 @@ import ./garden { Garden }
 import ./growth { light_under }
 import ./performance { Cue, comes_from, cues }
 import ./score { Note, loop_ticks, reaches_fork, reaches_tip, score }
-import ./tree { Shoot }
+import ./tree { Bud, Shoot }
 
 // Nothing of a shoot is heard until every cue of the wood that carries it has been.
 pub proof fn carriers_are_heard_first(garden: Garden, lower: Shoot, upper: Shoot) {
@@ -103,6 +103,15 @@ proof fn is_played(cue: Cue, note: Note, garden: Garden) {
   require cues(garden) returns _
   require score(garden.tree, garden.motif).has(note) and comes_from(cue, note, garden)
   claim has_like(cues(garden), cue)
+}
+
+// Neither a notch nor its removal adds a cue, takes one away or changes the length of the loop.
+pub proof fn a_notch_changes_no_note(garden: Garden, notched: Garden, bud: Bud) {
+  require garden.after_notch(bud) succeeds and notched == garden.after_notch(bud)
+  require cues(garden) returns _ and cues(notched) returns _
+  claim every cue in cues(garden) { has_like(cues(notched), cue) }
+  claim every cue in cues(notched) { has_like(cues(garden), cue) }
+  claim loop_ticks(notched.tree, notched.motif) == loop_ticks(garden.tree, garden.motif)
 }
 
 // Every cue starts within its loop, so none of one year's falls in another year's turn.

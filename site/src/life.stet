@@ -1,7 +1,7 @@
 // The tree's life: the years that are remembered, and then today.
 import ./garden { Garden, most_years }
 import ./score { loop_ticks }
-import ./tree { Shoot, Tree }
+import ./tree { Bud, Shoot, Tree }
 import ./wall { Heading }
 
 pub fn first_year(garden: Garden) -> Int { garden.year - garden.past.size }
@@ -98,12 +98,14 @@ pub proof fn each_year_has_its_turn(piece: [Movement], place: Int, tick: Int) {
   claim place_at(piece, tick) == place
 }
 
-// Whatever is tied or cut, and when a season passes, an earlier year that's still in the life has
-// the wood that it had.
+// Whatever is tied, notched or cut, and when a season passes, an earlier year that's still in the
+// life has the wood that it had.
 pub proof fn the_past_never_changes(garden: Garden, later: Garden, shoot: Shoot, heading: Heading) {
   require later == garden.after_season()
     or (garden.after_tie(shoot, heading) succeeds and later == garden.after_tie(shoot, heading))
     or (not shoot.is_trunk() and later == garden.after_cut(shoot))
+    or (garden.after_notch(Bud { parent: shoot, heading }) succeeds
+      and later == garden.after_notch(Bud { parent: shoot, heading }))
   require years(garden) returns _ and years(later) returns _
   claim every then in years(garden) {
     every again in years(later) {

@@ -70,7 +70,9 @@ pub fn after(garden: Garden, act: Act) -> Garden {
     }
     :cut(pick) => garden.after_cut(shoots[Int(pick) % shoots.size]) catch _ { garden }
     :notch(pick, heading) => {
-      garden.after_notch(Bud { parent: shoots[Int(pick) % shoots.size], heading }) catch _ { garden }
+      garden.after_notch(Bud { parent: shoots[Int(pick) % shoots.size], heading }) catch _ {
+        garden
+      }
     }
   }
 }

@@ -223,8 +223,19 @@ pub fn Tree.tie(edit self, base: Shoot, heading: Heading) {
 
 // Those of the buds whose pegs are on the wall, and are neither a shoot's nor an earlier bud's.
 fn with_own_pegs(buds: [Bud], shoots: [Shoot]) -> List<Bud> {
+  claim result == survivors(buds, shoots)
+  claim result.size <= buds.size and have_own_pegs(result)
+  claim every bud in result { buds.has(bud) and is_free(bud.peg(), shoots) }
+
   var kept = List<Bud>()
-  for bud in buds {
+  for done, bud in buds {
+    invariant kept == survivors(buds[..done], shoots)
+    invariant kept.size <= done and have_own_pegs(kept)
+    invariant every it in kept { buds[..done].has(it) and is_free(it.peg(), shoots) }
+    invariant every it in buds[..done] {
+      not is_free(it.peg(), shoots) or any other in kept { other.peg() == it.peg() }
+    }
+
     peg = bud.peg()
     is_taken = shoots.any(shoot => shoot.tip() == peg) or kept.any(other => other.peg() == peg)
     if peg.is_on_wall() and not is_taken { kept.push(bud) }
@@ -240,6 +251,18 @@ pub spec fn Tree.fits_tie(self, base: Shoot, heading: Heading) -> Bool {
 pub spec fn is_after_tie(after: Tree, before: Tree, base: Shoot, heading: Heading) -> Bool {
   after.shoots == before.shoots.map(shoot => shoot.after_tie(base, heading))
     and after.cuts == before.cuts.map(cut => Cut { ..cut, from: cut.from.after_tie(base, heading) })
+    and after.notches == survivors(
+      before.notches.map(bud => Bud { ..bud, parent: bud.parent.after_tie(base, heading) }),
+      after.shoots,
+    )
+}
+
+// A notch outlives a tie unless its peg is then off the wall, taken, or an earlier notch's.
+spec fn survivors(carried: [Bud], shoots: [Shoot]) -> [Bud] {
+  last = carried.last() else return []
+  earlier = carried[..carried.size - 1]
+  survives = is_free(last.peg(), shoots) and every other in earlier { other.peg() != last.peg() }
+  if survives { survivors(earlier, shoots) + [last] } else { survivors(earlier, shoots) }
 }
 
 fn Shoot.after_tie(self, base: Shoot, heading: Heading) -> Shoot {
