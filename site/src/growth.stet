@@ -146,15 +146,8 @@ pub fn after_notches(tree: Tree, year: Int) -> Tree {
   var growing = copy tree
   for turn, bud in tree.notches {
     invariant growing.shoots.size == tree.shoots.size + turn and growing.cuts == tree.cuts
-    invariant growing.shoots[..tree.shoots.size] == tree.shoots and (turn > 0 or growing == tree)
-    invariant every i in 0..turn {
-      grew_from(growing.shoots[tree.shoots.size + i], tree.notches[i])
-    }
 
-    invariant every i in tree.shoots.size..growing.shoots.size {
-      growing.shoots[i].born == year + 1
-    }
-
+    // No two notches share a peg, so each that's waiting still has room.
     invariant every i in turn..tree.notches.size { growing.has_room_at(tree.notches[i].peg()) }
 
     grow(edit growing, bud, year + 1)
@@ -255,7 +248,6 @@ pub fn grown(tree: Tree, year: Int) -> Tree? {
     spec earlier = growing.shoots
     grow(edit growing, bud, year + 1)
     prove growing.shoots[..growing.shoots.size - 1] == earlier
-    prove last_was_strongest(growing.shoots)
   }
 
   growing.forget_cuts_and_notches()

@@ -66,6 +66,10 @@ pub fn movements(garden: Garden, from: Int) -> List<Movement> {
 
   var found = List<Movement>(), start = 0
   for then in years(garden)[from - first_year(garden)..] {
+    // Each year starts when all of those before it have ended.
+    invariant follow_on(found) and start == (found.last()?.end else 0)
+    invariant every earlier in found { earlier.end <= start }
+
     end = start + loop_ticks(then.tree, then.motif)
     found.push(Movement { garden: then, start, end })
     start = end

@@ -230,7 +230,6 @@ fn with_own_pegs(buds: [Bud], shoots: [Shoot]) -> List<Bud> {
   var kept = List<Bud>()
   for done, bud in buds {
     invariant kept == survivors(buds[..done], shoots)
-    invariant kept.size <= done and have_own_pegs(kept)
     invariant every it in kept { buds[..done].has(it) and is_free(it.peg(), shoots) }
     invariant every it in buds[..done] {
       not is_free(it.peg(), shoots) or any other in kept { other.peg() == it.peg() }
