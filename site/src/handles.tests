@@ -1,5 +1,5 @@
 import test_tabs { BrowserTab, css, role, wait }
-import ./visitor { after_seasons, card_title, choose, figures, leader, left_arm }
+import ./visitor { after_seasons, card_title, choose, figures, forecast_pegs, leader, left_arm }
 
 with test_tabs
 
@@ -97,4 +97,17 @@ test "a drag ends when its shoot is cut by a key, so another can be taken hold o
   tab.pointer_up()
   choose(tab, leader)
   expect card_title(tab) == leader and figures(tab) == "Year 2, 3 shoots, 2 voices"
+}
+
+test "a drag shows where the shoot's notch would go, until it's abandoned" {
+  tab = after_seasons(1)
+  wait(2s)
+  choose(tab, left_arm)
+  tab.click("Notch level to the left")
+  point_to(tab, 500.0, 480.0)
+  tab.pointer_down()
+  point_to(tab, 440.0, 550.0)
+  expect tab.count(css(".notched")) == 1 and forecast_pegs(tab)[0] == "380.0 540.0"
+  tab.press("escape")
+  expect tab.count(css(".notched")) == 1 and forecast_pegs(tab)[0] == "380.0 450.0"
 }
