@@ -28,18 +28,34 @@ has been measured by tests but not judged by ear.
 
 **New growth uses exactly the season's whole units of vigor, shared by light and position.**
 - Proved: a season that passes adds exactly one shoot for each unit, and leaves the old wood as it
-  was. Each unit that the cuts leave goes, in its turn, to a bud that draws at least as hard as any
-  other with room. A season is refused just when no choice of buds could fit all of its shoots.
+  was. Each unit that the notches and the cuts leave goes, in its turn, to a bud that draws at least
+  as hard as any other with room. A season is refused just when no choice of buds could fit all of
+  its shoots.
 - Proved: a bud's draw follows the formula in competing.stet. Of two buds that are otherwise alike,
   the lower or more shaded one never draws harder. A cut never takes light from a peg.
 - Only tested: how many units each year has, and which of two equally strong buds grows.
 
+**Every notch grows next season, just where it's dotted, and changes no note until then.**
+- Proved: each notched bud is on the tree, and has a free peg of its own. A notch is accepted just
+  when that holds and a unit of vigor is left for it, and a second press takes away that one alone.
+  That there are no more notches than units is also checked whenever a garden is made.
+- Proved: a season that passes grows the notched buds first and in order, each from its own shoot to
+  its own peg, and leaves no notch. Those are the shoots that are worked out as notched. With no
+  notches, the cuts and the other buds have the tree as it was, and all of the vigor.
+- Proved: a cut forgets just the notches on its branch. A tie carries each with its shoot, and forgets
+  just those that it leaves off the wall, on a shoot's peg or on an earlier notch's.
+- Proved: a notch or its removal leaves every note and bell its time, its pitch and its instrument,
+  adds none, and keeps the loop's length. Its button neither ends the loop nor hushes it.
+- Only tested: which reason a refusal gives, that the notched shoots are dotted in their own look,
+  Undo, and that a reload, a link or the Nursery gives back the same notches.
+
 **Each cut wakes a bud below it next season, whenever one has room and the vigor lasts.**
 - Proved: a cut is remembered after the year's earlier ones, moves with its shoot in a tie, and goes
-  when that shoot is cut away. A season that passes serves those cuts first and in order, each with a
-  shoot of its own, from the nearest wood on the way down that has a bud that counts. The strongest of
-  that shoot's buds that count is the one that grows. A cut goes without only if no bud counts or the
-  vigor is spent, and none is left waiting afterward. The forecast is just what the season adds.
+  when that shoot is cut away. A season that passes serves those cuts in order, straight after the
+  notches, each with a shoot of its own, from the nearest wood on the way down that has a bud that
+  counts. The strongest of that shoot's buds that count is the one that grows. A cut goes without only
+  if no bud counts or the vigor is spent, and none is left waiting afterward. The forecast is just
+  what the season adds.
 - Only tested: that the dotted shoots are drawn from that forecast, and that it's the same after Undo,
   a reload or a link.
 
@@ -76,8 +92,8 @@ has been measured by tests but not judged by ear.
   is the WAV.
 
 **A past year's tree never changes.**
-- Proved: a tie or a cut leaves the past alone. A season adds the tree's shoots as they were left, and
-  drops only the oldest year, and only from a life that has 20. No other year's shoots change.
+- Proved: a tie, a notch or a cut leaves the past alone. A season adds the tree's shoots as they were
+  left, and drops only the oldest year, and only from a life that has 20. No other year's shoots change.
 - Proved: in a life from ages, each earlier year has just the shoots that had grown by then, on wood
   that had too.
 - Only tested: that Undo restores the life, that listening saves nothing and adds no step, and that a
@@ -88,10 +104,10 @@ has been measured by tests but not judged by ear.
 grows from one on the tree, and that each has an id of its own and ends at a peg of its own on the
 wall. A tie changes one heading, and is refused exactly when the result wouldn't fit.
 
-The proofs are about calls that return, and don't rule out a panic. Those about the shears also
-assume that the page's vars behave as Stet's experimental model says. The drawings, the gestures,
-saving, links, blossom and the synthesizer are only tested. So is the step from a season, a tie or a
-cut that's been worked out to the tree that the page shows.
+The proofs are about calls that return, and don't rule out a panic. Those about the shears and the
+Notch buttons also assume that the page's vars behave as Stet's experimental model says. The drawings,
+the gestures, saving, links, blossom and the synthesizer are only tested. So is the step from a season,
+a tie, a notch or a cut that's been worked out to the tree that the page shows.
 
 The page tests listen through a fake speaker. test/sound.py listens to the real one: it runs the built
 site from a folder in Chromium, steps the page's clock by hand, and has the audio engine render in
@@ -104,6 +120,7 @@ step with it. It taps each note before the echo. No test covers the delay of a r
 - The sound is matched to the picture whenever it's found ahead, or 50 ms behind. (If the audio's
   clock moves in jumps of over 25 ms, that's two jumps behind.) As the match settles, the rhythm may
   shift by one jump in all.
+- Both WAV files strike their first note as hard as any other.
 - After the page stalls, a note that's over half a tick late is dropped, and the rest are on time.
 - If the audio is slow to start or is interrupted, the pulse goes on without it. Every 40 ms, the
   waiting notes that have become over 150 ms late are dropped.
@@ -120,7 +137,7 @@ step with it. It taps each note before the echo. No test covers the delay of a r
   move along it, and Enter or Space starts the life from there.
 - The wall, the figures and the roll change to each year as its pulse leaves the ground. The first
   year shows at once, a fifth of a second before its pulse. Meanwhile no dotted shoots show, and no
-  shoot can be chosen, tied or cut. One that was chosen is let go.
+  shoot can be chosen, tied, notched or cut. One that was chosen is let go.
 - Stop ends it, and today's tree returns. So does a season, Undo, Redo, planting, a change of music or
   another tab's change, each of which acts on today's tree. No loop starts afterward, unless the
   change was "Hear a grown tree first".
@@ -163,7 +180,7 @@ step with it. It taps each note before the echo. No test covers the delay of a r
 - A notch moves with its shoot in a tie, and keeps its heading. It's forgotten if its shoot is cut
   away, or if a tie leaves its peg off the wall, taken, or an earlier notch's.
 - Among the dotted shoots, a notched bud is a blue arrowhead on a dashed stem. None shows while the
-  life plays.
+  life plays. The shears keep off them where they can do so and still be clear of the woken buds.
 - Saves, links and set-aside trees keep the notches in their order, and older ones open with none. A
   link with a notch that would have been refused is refused itself.
 
