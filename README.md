@@ -26,88 +26,83 @@ has been measured by tests but not judged by ear.
 
 ## The rules that it keeps
 
+The proofs cover how the tree and its notes are worked out. For every rule, these are only tested:
+- **The controls and the picture:** that a tap, a drag or a key does what was meant, and that the wall,
+  the dotted shoots and their colors, the figures and the roll show what was worked out.
+- **The sound:** that each note reaches the ear once and on time, even after a stall or when the
+  audio's clock drifts or stops. So are the synthesizer and the WAV files.
+- **Getting a tree back:** that Undo, a reload, a link or the Nursery gives the same shoots, cuts,
+  notches and life. So are a link's length, and its refusal when it's cut short.
+
 **New growth uses exactly the season's whole units of vigor, shared by light and position.**
-- Proved: a season that passes adds exactly one shoot for each unit, and leaves the old wood as it
-  was. Each unit that the notches and the cuts leave goes, in its turn, to a bud that draws at least
-  as hard as any other with room. A season is refused just when no choice of buds could fit all of
-  its shoots.
-- Proved: a bud's draw follows the formula in competing.stet. Of two buds that are otherwise alike,
-  the lower or more shaded one never draws harder. A cut never takes light from a peg.
+- Proved: a season adds exactly one shoot for each unit, and leaves the old wood as it was. It's
+  refused just when no choice of buds could fit that many shoots on the wall.
+- Proved: after the notches and the cuts, each unit that's left goes in turn to the strongest bud with
+  a free peg, by the formula in competing.stet. Of two buds that are otherwise alike, the lower or
+  more shaded one is never stronger. A cut never takes light from a peg.
 - Only tested: how many units each year has, and which of two equally strong buds grows.
 
 **Every notch grows next season, just where it's dotted, and changes no note until then.**
-- Proved: each notched bud is on the tree, and has a free peg of its own. A notch is accepted just
-  when that holds and a unit of vigor is left for it, and a second press takes away that one alone.
-  That there are no more notches than units is also checked whenever a garden is made.
-- Proved: a season that passes grows the notched buds first and in order, each from its own shoot to
-  its own peg, and leaves no notch. Those are the shoots that are worked out as notched. With no
-  notches, the cuts and the other buds have the tree as it was, and all of the vigor.
+- Proved: a notch is accepted just when a unit of vigor is left for it, and its peg is on the wall with
+  no shoot or other notch. Taking a notch away leaves the others.
+- Proved: a season grows the notched buds first and in order, each from its own shoot to the peg that
+  was forecast, and leaves no notch. With no notches, all of the vigor goes to the cuts and other buds.
 - Proved: a cut forgets just the notches on its branch. A tie carries each with its shoot, and forgets
   just those that it leaves off the wall, on a shoot's peg or on an earlier notch's.
-- Proved: a notch or its removal leaves every note and bell its time, its pitch and its instrument,
-  adds none, and keeps the loop's length. Its button neither ends the loop nor hushes it.
-- Only tested: which reason a refusal gives, that the notched shoots are dotted in their own look,
-  Undo, and that a reload, a link or the Nursery gives back the same notches.
+- Proved: making or removing a notch adds no note or bell, and leaves each its time, its pitch and its
+  instrument. The loop keeps its length.
+- Only tested: that a loop plays on through a notch, that no note gets louder or softer or changes
+  sides, and which reason a refusal gives.
 
 **Each cut wakes a bud below it next season, whenever one has room and the vigor lasts.**
-- Proved: a cut is remembered after the year's earlier ones, moves with its shoot in a tie, and goes
-  when that shoot is cut away. A season that passes serves those cuts in order, straight after the
-  notches, each with a shoot of its own, from the nearest wood on the way down that has a bud that
-  counts. The strongest of that shoot's buds that count is the one that grows. A cut goes without only
-  if no bud counts or the vigor is spent, and none is left waiting afterward. The forecast is just
-  what the season adds.
-- Only tested: that the dotted shoots are drawn from that forecast, and that it's the same after Undo,
-  a reload or a link.
+- Proved: the year's cuts are kept in order. Each moves with its shoot in a tie, and is forgotten when
+  that shoot is cut away.
+- Proved: straight after the notches, each cut in turn wakes one bud that has a free peg and wouldn't
+  put back a shoot cut this year. It's the strongest such bud on the nearest shoot that has one, on the
+  way down to the ground. A cut goes without only if there's no such bud or the vigor is spent, and
+  none waits for another year.
+- Proved: the forecast is just the shoots that the season adds.
+- Only tested: which of the forecast's shoots are marked as woken.
 
 **A branch never sounds before the pulse reaches its fork.**
-- Proved: a shoot's phrase has each note of the motif once, and the loop lasts until the pulse has
-  reached every tip. The page's cues are the score's notes and the pears' bells, with none missing and
-  nothing added. Every shoot on the tree has some, and nothing else does. Each starts while the pulse
-  is on its shoot, and after every cue of the wood that carries it. A shoot's notes in the score start
-  only after that wood's have ended, though a sound may ring on.
-- Proved: the start that's worked out for a note is never before it's due, by the speaker's latest
-  reading of its two clocks. A late note that's kept still starts before one that's due a step later,
-  if the clocks haven't been matched again in between.
-- Only tested: the pulse's exact times and the notes' pitches, against hand-worked cases and a slow
-  model, and that the score is made of whole phrases. So is all that lies between the cues and the
-  ear: that each is handed over once and on time, and what's heard after a stall or when the audio's
-  clock drifts, starts late or stops.
+- Proved: every shoot on the tree has notes, and a loop has only those and the pears' bells. Each
+  starts while the pulse is on its shoot, and after every note of the wood that carries it, though
+  those may ring on. The loop lasts until the pulse has reached every tip.
+- Proved: the audio's clock is never given a start that's earlier than the note is due, going by its
+  latest match with the page's clock. Between two such matches, a late note is either dropped or
+  starts before one that's due a step later.
+- Only tested: the pulse's exact times, the notes' pitches, and that every shoot plays the whole motif.
 
 **Pruning silences only that branch and what grows from it.**
-- Proved: a branch is just the wood that leads down, peg by peg, to its base. Any shoot but the trunk
-  can be cut, and the cut removes just that branch. The shears tell the speaker to hush the ids of
-  that branch's shoots, and of no other shoot on the tree.
-- Proved: afterward no cue of that branch is left, and every other note and bell keeps its time, its
-  pitch and its instrument. The only new sound is the bell of a pear that the cut's light has ripened.
+- Proved: any shoot but the trunk can be cut, and the cut removes just that shoot and the wood that
+  leads down to it, peg by peg. The speaker is told to hush those shoots, and no others.
+- Proved: afterward the loop has no note or bell of that branch, and every other one keeps its time,
+  its pitch and its instrument. The only new sound is the bell of a pear that the cut's light has
+  ripened.
 - Only tested: that the loop goes on through a cut, that no other note gets quieter or changes sides,
   and that the speaker fades the notes that it's told to, and only those.
 
 **Each year of the life has just the notes that Play gives that year's tree.**
-- Proved: the piece has every year from the chosen one to today, once and in order, each with its own
-  tree and year and with today's music. Each lasts one loop, and starts just as the last ends. A
-  loop's cues all start within it, and the rule about forks holds for any tree, so for each year's.
-  From one year's pulse to the next, that's the year that is picked to be shown.
-- Only tested: that the player hands over those cues at those times, that the wall, the figures and the
-  roll draw the year that's picked, what ends the life, and that nothing can be tended meanwhile. So
-  is the WAV.
+- Proved: the life has every year from the chosen one to today, once and in order, each with its own
+  tree and today's music. Each lasts one loop, holds the starts of all of its notes, and begins just as
+  the last ends. Each is picked to be shown from its own pulse to the next year's, and keeps the rule
+  about forks.
+- Only tested: that each year's notes are the ones played, what ends the life, that nothing can be
+  tended meanwhile, and that listening saves nothing and adds no step to Undo.
 
 **A past year's tree never changes.**
-- Proved: a tie, a notch or a cut leaves the past alone. A season adds the tree's shoots as they were
-  left, and drops only the oldest year, and only from a life that has 20. No other year's shoots change.
-- Proved: in a life from ages, each earlier year has just the shoots that had grown by then, on wood
-  that had too.
-- Only tested: that Undo restores the life, that listening saves nothing and adds no step, and that a
-  reload, a link or the Nursery gives the same life back. So are a link's length, and its refusal when
-  it's cut short.
+- Proved: a tie, a notch or a cut leaves the past alone. A season adds the tree as it was left, and
+  changes no other year. It drops only the oldest year, and only from a life that has 20.
+- Proved: a tree that came without a past, such as one from an older link, is given one in which each
+  year has just the shoots that had grown by then, on wood that had too.
 
-**The tree stays a tree.** It's proved that there's always just one trunk, that every other shoot
-grows from one on the tree, and that each has an id of its own and ends at a peg of its own on the
-wall. A tie changes one heading, and is refused exactly when the result wouldn't fit.
+**The tree stays a tree.**
+- Proved: there's always just one trunk, every other shoot grows from one on the tree, and each ends
+  at a peg of its own on the wall. A tie changes one heading, and is refused just when the result
+  wouldn't fit.
 
-The proofs are about calls that return, and don't rule out a panic. Those about the shears and the
-Notch buttons also assume that the page's vars behave as Stet's experimental model says. The drawings,
-the gestures, saving, links, blossom and the synthesizer are only tested. So is the step from a season,
-a tie, a notch or a cut that's been worked out to the tree that the page shows.
+The proofs don't rule out a panic. The one about what the speaker is told to hush also assumes that
+the page behaves as Stet's experimental model says.
 
 The page tests listen through a fake speaker. test/sound.py listens to the real one: it runs the built
 site from a folder in Chromium, steps the page's clock by hand, and has the audio engine render in
