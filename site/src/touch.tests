@@ -1,12 +1,14 @@
 // What a finger or a mouse takes hold of. These run in Chromium, with real touches.
+import random
 import test_tabs { BrowserTab, css, open_blank_tab, wait }
 import ./forms { Form }
 import ./garden { Garden }
 import ./geometry { Point }
 import ./label
-import ./limbs { curve_of }
+import ./limbs { Limb, curve_of, limbs_of }
 import ./sketches { after }
 import ./visitor { card_title, leader, shared_link }
+import ./wall { Heading }
 import ./wording { name_of }
 
 with test_tabs
@@ -51,14 +53,6 @@ test "a drag from the middle of the leader pulls the leader" {
   expect shared_link(tab) == before
 }
 
-// A page that has this as the gardener's own tree, with nothing for Undo to take back.
-fn tending(tab: BrowserTab, garden: Garden) -> BrowserTab {
-  tab.store(:local, "pear-tree", `"` + label.write(garden) + `"`)
-  tab.reload()
-  wait(2s)
-  tab
-}
-
 fn seedling_after(seasons: Int) -> Garden {
   var garden = Garden {}
   for _ in 0..seasons { garden = after(garden, :season) }
@@ -78,10 +72,120 @@ test "a tap on the middle of any shoot chooses it, and changes nothing" {
   (garden, size) =
     each((seedling_after(8), 38), (Form.fan.garden(), 42), (Form.windswept.garden(), 30))
   expect garden.tree.shoots.size == size
-  tab = tending(touch_screen(390, 800), garden)
+  tab = Screen.phone.open(garden)
   for shoot in garden.tree.shoots {
     tap_wall(tab, bare_wall)
     tap_wall(tab, curve_of(shoot).at(0.5))
     expect card_title(tab) == name_of(shoot) and tab.is_disabled("Undo")
+  }
+}
+
+// `reach` is how far from the middle of the wood a press takes hold, in the picture's units.
+table Screen | width: Int | height: Int | reach: F64 | has_mouse: Bool {
+  phone      | 390        | 800         | 39.0       | false
+  sideways   | 800        | 390         | 23.0       | false
+  tablet     | 820        | 1180        | 23.0       | false
+  narrow     | 320        | 640         | 39.0       | true
+  desk       | 1280       | 800         | 23.0       | true
+}
+
+// A page that has this as the gardener's own tree, with nothing for Undo to take back.
+fn Screen.open(self, garden: Garden) -> BrowserTab {
+  tab = open_blank_tab()
+  if not @has_mouse { tab.add_touch_screen() }
+  tab.resize(@width, @height)
+  tab.store(:local, "pear-tree", `"` + label.write(garden) + `"`)
+  tab.visit("/")
+  tab
+}
+
+fn Screen.press(self, tab: BrowserTab, point: Point) {
+  if not @has_mouse { return tab.finger_down(css("#tree"), point.x, point.y) }
+  tab.point_at(css("#tree"), point.x, point.y)
+  tab.pointer_down()
+}
+
+fn Screen.release(self, tab: BrowserTab) {
+  if @has_mouse { tab.pointer_up() } else { tab.finger_up() }
+}
+
+// From 4 shoots to a full wall, with ties so that some of the wood bends back or crosses.
+fn some_garden(edit luck: random.Rng) -> Garden {
+  var garden = Garden {}
+  for _ in 0..=luck.below(14) {
+    garden = after(garden, :season)
+    for _ in 0..3 {
+      garden = after(garden, :tie(u8(luck.below(256)), Heading.all[luck.below(5)]))
+    }
+  }
+
+  garden
+}
+
+fn somewhere_near(center: Point, reach: F64, edit luck: random.Rng) -> Point {
+  angle = (luck.float() * 360.0).to_radians()
+  center + Point { x: angle.cos(), y: angle.sin() } * (luck.float() * reach)
+}
+
+// How far a point is from the wood as it's drawn, which is 0 on it. This reads the outline's path.
+fn gap_to_drawn(limb: Limb, point: Point) -> F64 {
+  corners = limb.outline().split_text(" L ").list()
+  var edge = List<Point>()
+  for piece in corners.flat_map(corner => corner.split_text(" A ").list()) {
+    numbers = piece.words().list().filter_map(word => word.to_float())
+    edge.push(Point { x: numbers[numbers.size - 2], y: numbers[numbers.size - 1] })
+  }
+
+  // The path goes up one side and down the other, and ends where it began.
+  _ = edge.pop()
+  var gaps = List<F64>()
+  for i in 1..edge.size / 2 {
+    for part in 0..=20 {
+      t = F64(part) / 20.0
+      left = edge[i - 1] * (1.0 - t) + edge[i] * t
+      right = edge[edge.size - i] * (1.0 - t) + edge[edge.size - i - 1] * t
+      gaps.push((point - (left + right) / 2.0).length() - (left - right).length() / 2.0)
+    }
+  }
+
+  max(gaps.min() else panic("an outline has two sides"), 0.0)
+}
+
+// Two gaps that differ by less than this are as near, since the path is rounded to tenths.
+const hair = 0.3
+
+// The names of the shoots whose wood is nearest.
+fn nearest_names(garden: Garden, point: Point) -> List<Text> {
+  gaps = limbs_of(garden.tree).map(limb => (name_of(limb.shoot), gap_to_drawn(limb, point)))
+  least = gaps.map(it => it.1).min() else panic("a tree has a trunk")
+  gaps.filter(it => it.1 <= least + hair).map(it => it.0)
+}
+
+// A point that's on the wood, or else beside the part of it that has a grip.
+fn somewhere_in_reach(garden: Garden, screen: Screen, edit luck: random.Rng) -> Point {
+  curve = curve_of(garden.tree.shoots[luck.below(garden.tree.shoots.size)])
+  if luck.below(3) == 0 {
+    return somewhere_near(curve.at(luck.float()), 1.0, edit luck)
+  }
+
+  t = 0.35 + luck.float() * 0.55
+  curve.at(t)
+    + curve.direction_at(t).sideways() * ((luck.float() * 2.0 - 1.0) * (screen.reach - 3.0))
+}
+
+test "a press within reach takes hold of the nearest wood, on any tree and any screen" {
+  set_time_limit(120s)
+  screen = Screen.all[each(0..Screen.all.size)]
+  var luck = random.new(Int(screen) * 100 + each(0..2))
+  garden = some_garden(edit luck)
+  tab = screen.open(garden)
+  for _ in 0..20 {
+    point = somewhere_in_reach(garden, screen, edit luck)
+    screen.press(tab, point)
+    expect nearest_names(garden, point).has(card_title(tab))
+    screen.release(tab)
+    screen.press(tab, bare_wall)
+    screen.release(tab)
+    expect card_title(tab) == "Tend the tree"
   }
 }
