@@ -108,6 +108,13 @@ The page tests listen through a fake speaker. test/sound.py listens to the real 
 site from a folder in Chromium, steps the page's clock by hand, and has the audio engine render in
 step with it. It taps each note before the echo. No test covers the delay of a real sound card.
 
+## Taps, clicks and drags
+
+- A press takes hold of the shoot whose wood is nearest, going by its drawn edge. Where wood crosses
+  or forks and two are as near, it may be either. A mouse lights up the one that it would take.
+- It has to be on the wood, or beside a shoot's last three quarters. That reaches a quarter of the way
+  to the next peg, or nearly half on a phone. A press on the rest of the wall lets the shoot go.
+
 ## What you hear
 
 - A cut, Stop or a change fades the ringing notes to a hundredth in about 0.1 s, and those that
@@ -217,7 +224,7 @@ It's all in site/src, apart from the speaker's test in test/ and the largest rec
 | What the claims mean, which never runs | branching, competing, waking, room, hearing |
 | The sound | performance, timing, synth, studio, speaker, player, recording, wave_file |
 | The state | gardener, shelf, preview, commands |
-| The picture | stage, geometry, limbs, scenery, pear_tree, sap, handles, shears, navigation, wording |
+| The picture | stage, geometry, limbs, scenery, pear_tree, sap, handles, touch, shears, navigation, wording |
 | The rest of the page | app, controls, years, roll, shoot_card, music_cards, nursery, sharing, help, welcome |
 
 It uses Stet's look, icons, dialogs, toasts, tooltips, shortcuts, list keys and undo. It leaves out

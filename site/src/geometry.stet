@@ -13,6 +13,7 @@ pub Point is vector
 pub fn Point.length(self) -> F64 { @x.hypot(@y) }
 pub fn Point.degrees(self) -> F64 { @y.atan2(@x).to_degrees() }
 pub fn Point.unit(self) -> Point { self / @length() }
+pub fn Point.dot(self, other: Point) -> F64 { @x * other.x + @y * other.y }
 pub fn Point.sideways(self) -> Point { Point { x: -@y, y: @x } }
 pub fn Point.coordinates(self) -> Text { "{@x.to_fixed(1)} {@y.to_fixed(1)}" }
 

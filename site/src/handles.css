@@ -10,15 +10,16 @@ svg {
 
 svg:focus:not(:focus-visible) { outline: none; }
 
-.shoot { cursor: grab; }
-.dragging, .dragging * { cursor: grabbing; }
+/* Chromium lets a finger just miss anything that has a :hover style, so this adds to its reach. */
+.shoot:hover .grip { cursor: grab; }
+#tree.dragging, #tree.dragging * { cursor: grabbing; }
 .grip { fill: none; stroke: transparent; stroke-width: 46; stroke-linejoin: round; }
 
-[aria-readonly="true"] .shoot { cursor: default; }
+[aria-readonly="true"] .shoot:hover .grip { cursor: default; }
 
 .outline { fill: transparent; stroke-width: 2.5; pointer-events: none; transition: d 0.35s; }
-.shoot:hover .outline { stroke: #fff8; }
-[aria-readonly="true"] .shoot:hover .outline { stroke: none; }
+.shoot.pointed .outline { stroke: #fff8; }
+[aria-readonly="true"] .shoot.pointed .outline { stroke: none; }
 .shoot[aria-selected="true"] .outline { fill: #fff4; stroke: #fff; }
 
 .ring, .shears { cursor: pointer; }

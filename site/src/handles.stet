@@ -1,4 +1,5 @@
 // The layer of the picture that the gardener touches.
+import browser
 import ./gardener
 import ./geometry { height, point_of, point_under, width }
 import ./limbs { Limb, heading_toward }
@@ -6,6 +7,7 @@ import ./navigation { shoot_after }
 import ./player
 import ./preview
 import ./shears { cut_mark, shears_place, shears_radius }
+import ./touch { nearest_limb }
 import ./tree { Shoot }
 import ./wall { Heading }
 import ./wording { name_of }
@@ -16,6 +18,27 @@ const least_drag = 10.0
 data Drag { pointer: Int, shoot: Shoot, start_x: F64, start_y: F64, has_moved: Bool = false }
 
 var drag: Drag? = none
+
+// The shoot that a press would take hold of.
+var pointed: Shoot? = none
+
+// The grips overlap, so the one that the browser finds only shows that some wood is in reach.
+fn shoot_under(event: PointerEvent, limbs: [Limb]) -> Shoot? {
+  is_in_reach = is_on(event, ".grip")
+  if not is_in_reach and not event.target_is_self { return none }
+  point = point_under(event)
+  limb = nearest_limb(point, limbs)
+  if is_in_reach or limb.gap_to(point) <= 0.0 { limb.shoot } else { none }
+}
+
+fn is_on(event: PointerEvent, selector: Str) -> Bool {
+  browser.event_of(event.handle)?.target?.as<Element>()?.closest(selector) is not none
+}
+
+fn press(event: PointerEvent, limbs: [Limb]) {
+  if shoot_under(event, limbs) is some(shoot) { return grab(shoot, event) }
+  if event.target_is_self and @drag is none { gardener.choose(none) }
+}
 
 fn grab(shoot: Shoot, event: PointerEvent) {
   if event.button != 0 or @drag is not none or player.is_playing_life { return }
@@ -80,8 +103,13 @@ pub view Handles(limbs: [Limb]) {
     aria-activedescendant={@chosen_id.map(option_id)}
     aria-readonly={player.is_playing_life}
     tabindex="0"
-    on.pointerdown={if event.target_is_self and @drag is none { gardener.choose(none) }}
-    on.pointermove={pull(event)}
+    on.pointerdown={press(event, limbs)}
+    on.pointerover={@pointed = shoot_under(event, limbs)}
+    on.pointermove={
+      @pointed = shoot_under(event, limbs)
+      pull(event)
+    }
+    on.pointerleave={@pointed = none}
     on.pointerup={let_go(event)}
     on.pointercancel={abandon_drag()}
     on.keydown={press_key(event)}
@@ -91,11 +119,13 @@ pub view Handles(limbs: [Limb]) {
       <g
         id={option_id(limb.id)}
         class="shoot"
+        class.pointed={@pointed == limb.shoot}
         role="option"
         aria-label={name_of(limb.shoot)}
         aria-selected={@chosen_id == limb.id}
-        on.pointerdown={grab(limb.shoot, event)}
-        on.pointermove={}
+        // A screen reader presses the option itself, and means this shoot even where another
+        // crosses it.
+        on.pointerdown={if event.target_is_self { grab(limb.shoot, event) }}
       >
         <path class="outline" d={limb.outline()}/>
         <path class="grip" d={grip(limb)}/>

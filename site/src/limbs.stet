@@ -39,13 +39,15 @@ pub fn curve_of(shoot: Shoot) -> Curve {
 
 fn girth(load: Int) -> F64 { 1.3 + 1.55 * F64(load).sqrt() }
 
-// The edge of the wood, which tapers from its fork to its tip.
+// The wood tapers from its fork to its tip.
+fn Limb.radius_at(self, t: F64) -> F64 { girth(@load) * (1.0 - t) + girth(@load - 1) * t }
+
+// The edge of the wood.
 pub fn Limb.outline(self) -> Text {
   var left = List<Text>(), right = List<Text>()
   for step in 0..=outline_steps {
     t = F64(step) / F64(outline_steps)
-    radius = girth(@load) * (1.0 - t) + girth(@load - 1) * t
-    offset = @curve.direction_at(t).sideways() * radius
+    offset = @curve.direction_at(t).sideways() * @radius_at(t)
     left.push((@curve.at(t) - offset).coordinates())
     right.push((@curve.at(t) + offset).coordinates())
   }
@@ -53,6 +55,19 @@ pub fn Limb.outline(self) -> Text {
   (base, tip) = (girth(@load).to_fixed(1), girth(@load - 1).to_fixed(1))
   "M {left.join(" L ")} A {tip} {tip} 0 0 1 {right.reversed().join(" L ")}"
     + " A {base} {base} 0 0 1 {left[0]} Z"
+}
+
+// How far a point is outside the outline. It's negative on the wood.
+pub fn Limb.gap_to(self, point: Point) -> F64 {
+  stride = 1.0 / F64(outline_steps)
+  gaps = List.filled_by(outline_steps, step => {
+    t = F64(step) * stride
+    (along, offset) = (@curve.at(t + stride) - @curve.at(t), point - @curve.at(t))
+    part = (offset.dot(along) / along.dot(along)).clamp(0.0, 1.0)
+    (offset - along * part).length() - @radius_at(t + part * stride)
+  })
+
+  gaps.min() else panic("an outline has steps")
 }
 
 pub data Leaf { key step: Int, stalk: Point, degrees: F64, scale: F64 }

@@ -1,13 +1,13 @@
-// What a finger or a mouse takes hold of. These run in Chromium, with real touches.
+// What a finger or a mouse takes hold of. Most of these run in Chromium, with real touches.
 import random
-import test_tabs { BrowserTab, css, open_blank_tab, wait }
+import test_tabs { BrowserTab, css, open_blank_tab, open_tab, wait }
 import ./forms { Form }
 import ./garden { Garden }
 import ./geometry { Point }
 import ./label
 import ./limbs { Limb, curve_of, limbs_of }
-import ./sketches { after }
-import ./visitor { card_title, leader, shared_link }
+import ./sketches { after, sketch }
+import ./visitor { card_title, choose, leader, left_arm, shared_link }
 import ./wall { Heading }
 import ./wording { name_of }
 
@@ -53,9 +53,9 @@ test "a drag from the middle of the leader pulls the leader" {
   expect shared_link(tab) == before
 }
 
-fn seedling_after(seasons: Int) -> Garden {
+fn eight_season_tree() -> Garden {
   var garden = Garden {}
-  for _ in 0..seasons { garden = after(garden, :season) }
+  for _ in 0..8 { garden = after(garden, :season) }
   garden
 }
 
@@ -70,7 +70,7 @@ const bare_wall = Point { x: 20.0, y: 20.0 }
 test "a tap on the middle of any shoot chooses it, and changes nothing" {
   set_time_limit(120s)
   (garden, size) =
-    each((seedling_after(8), 38), (Form.fan.garden(), 42), (Form.windswept.garden(), 30))
+    each((eight_season_tree(), 38), (Form.fan.garden(), 42), (Form.windswept.garden(), 30))
   expect garden.tree.shoots.size == size
   tab = Screen.phone.open(garden)
   for shoot in garden.tree.shoots {
@@ -188,4 +188,22 @@ test "a press within reach takes hold of the nearest wood, on any tree and any s
     screen.release(tab)
     expect card_title(tab) == "Tend the tree"
   }
+}
+
+test "either of two shoots that cross can be chosen by its name" {
+  tab = open_tab("/?tree={label.write(Garden { tree: sketch("ur uR uRl") })}")
+  for name in ["Slanting shoot on A3, 1 right", "Slanting shoot on A3, middle"] {
+    choose(tab, name)
+    expect card_title(tab) == name
+  }
+}
+
+test "the mouse lights up the shoot that a click would choose" {
+  tab = Screen.narrow.open(after(Garden {}, :season))
+  tab.point_at(css("#tree"), 560.0, 495.0)
+  expect tab.attribute(css(".pointed"), "aria-label") == leader
+  tab.point_at(css("#tree"), 530.0, 495.0)
+  expect tab.attribute(css(".pointed"), "aria-label") == left_arm
+  tab.point_at(css("#tree"), bare_wall.x, bare_wall.y)
+  expect tab.count(css(".pointed")) == 0
 }
