@@ -1,13 +1,13 @@
 // What a finger or a mouse takes hold of. Most of these run in Chromium, with real touches.
 import random
-import test_tabs { BrowserTab, css, open_blank_tab, open_tab, wait }
+import test_tabs { BrowserTab, css, open_blank_tab, open_tab, role, wait }
 import ./forms { Form }
 import ./garden { Garden }
 import ./geometry { Point }
 import ./label
 import ./limbs { Limb, curve_of, limbs_of }
 import ./sketches { after, sketch }
-import ./visitor { card_title, choose, leader, left_arm, shared_link }
+import ./visitor { card_title, choose, leader, left_arm, right_arm, shared_link, trunk }
 import ./wall { Heading }
 import ./wording { name_of }
 
@@ -206,4 +206,36 @@ test "the mouse lights up the shoot that a click would choose" {
   expect tab.attribute(css(".pointed"), "aria-label") == left_arm
   tab.point_at(css("#tree"), bare_wall.x, bare_wall.y)
   expect tab.count(css(".pointed")) == 0
+}
+
+test "one tap beside a slanting shoot only chooses it, and the notch stays" {
+  tab = phone_after(1)
+  tab.tap(role(:option, trunk))
+  tab.tap("Notch level to the right")
+  tap_wall(tab, bare_wall)
+  tap_screen(tab, 218.0, 252.0)
+  expect card_title(tab) == right_arm
+  expect shared_link(tab) == "/?tree=life.2.comice.andante.0312.yyu0l0r0.n0R.end"
+
+  // The latest step is still the notch.
+  tab.tap("Undo")
+  expect shared_link(tab) == "/?tree=life.2.comice.andante.0312.yyu0l0r0.end"
+}
+
+type Tying = on_ring | beyond_ring | drag
+
+test "a tap on a ring or just beyond it ties the chosen shoot, and so does a drag to it" {
+  tab = phone_after(1)
+  tab.tap(role(:option, right_arm))
+  match each(Tying.on_ring, :beyond_ring, :drag) {
+    :on_ring => tap_screen(tab, 226.0, 261.0)
+    :beyond_ring => tap_screen(tab, 232.0, 267.0)
+    :drag => {
+      tab.finger_down(css(".page"), 211.0, 245.0)
+      tab.finger_move(css(".page"), 226.0, 261.0)
+      tab.finger_up()
+    }
+  }
+
+  expect shared_link(tab) == "/?tree=life.2.comice.andante.0312.yyu0l0R0.end"
 }
