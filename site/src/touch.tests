@@ -3,10 +3,12 @@ import random
 import test_tabs { BrowserTab, css, open_blank_tab, open_tab, role, wait }
 import ./forms { Form }
 import ./garden { Garden }
-import ./geometry { Point }
+import ./geometry { Point, point_of }
 import ./label
 import ./limbs { Limb, curve_of, limbs_of }
+import ./shears { shears_place }
 import ./sketches { after, sketch }
+import ./tree { Shoot }
 import ./visitor { card_title, choose, leader, left_arm, right_arm, shared_link, trunk }
 import ./wall { Heading }
 import ./wording { name_of }
@@ -109,6 +111,11 @@ fn Screen.release(self, tab: BrowserTab) {
   if @has_mouse { tab.pointer_up() } else { tab.finger_up() }
 }
 
+fn Screen.tap(self, tab: BrowserTab, point: Point) {
+  @press(tab, point)
+  @release(tab)
+}
+
 // From 4 shoots to a full wall, with ties so that some of the wood bends back or crosses.
 fn some_garden(edit luck: random.Rng) -> Garden {
   var garden = Garden {}
@@ -184,8 +191,7 @@ test "a press within reach takes hold of the nearest wood, on any tree and any s
     screen.press(tab, point)
     expect nearest_names(garden, point).has(card_title(tab))
     screen.release(tab)
-    screen.press(tab, bare_wall)
-    screen.release(tab)
+    screen.tap(tab, bare_wall)
     expect card_title(tab) == "Tend the tree"
   }
 }
@@ -238,4 +244,33 @@ test "a tap on a ring or just beyond it ties the chosen shoot, and so does a dra
   }
 
   expect shared_link(tab) == "/?tree=life.2.comice.andante.0312.yyu0l0R0.end"
+}
+
+// The pegs that have a ring while this shoot is chosen.
+fn ring_places(garden: Garden, shoot: Shoot) -> List<(Heading, Point)> {
+  Heading.all
+    .filter(heading => heading != shoot.heading() and garden.can_tie(shoot, heading))
+    .map(heading => (heading, point_of(shoot.fork().toward(heading))))
+}
+
+fn place_of_shears(garden: Garden, shoot: Shoot) -> Point {
+  woken_after = garden.after_cut(shoot).woken() catch _ { [] }
+  shears_place(curve_of(shoot), garden.woken() + woken_after, garden.notched())
+}
+
+test "with nothing chosen, no tap changes the tree, even where a ring or the shears then appear" {
+  set_time_limit(120s)
+  screen = each(Screen.phone, :sideways, :tablet)
+  var luck = random.new(Int(screen))
+  garden = each(after(Garden {}, :season), Form.fan.garden())
+  tab = screen.open(garden)
+  for _ in 0..20 {
+    shoot = garden.tree.shoots[luck.below(garden.tree.shoots.size)]
+    places = ring_places(garden, shoot).map(ring => ring.1) + [place_of_shears(garden, shoot)]
+    wood = curve_of(shoot).at(0.3 + luck.float() * 0.5)
+    toward = (places[luck.below(places.size)] - wood).unit()
+    screen.tap(tab, wood + toward * (screen.reach * (0.6 + luck.float() * 0.6)))
+    expect tab.is_disabled("Undo")
+    screen.tap(tab, bare_wall)
+  }
 }
