@@ -114,6 +114,7 @@ step with it. It taps each note before the echo. No test covers the delay of a r
   or forks and two are as near, it may be either. A mouse lights up the one that it would take.
 - It has to be on the wood, or beside a shoot's last three quarters. That reaches a quarter of the way
   to the next peg, or nearly half on a phone. A press on the rest of the wall lets the shoot go.
+- A ring ties, and the shears cut, only if they were showing before the press began.
 
 ## What you hear
 

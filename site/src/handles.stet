@@ -22,6 +22,10 @@ var drag: Drag? = none
 // The shoot that a press would take hold of.
 var pointed: Shoot? = none
 
+// A finger's click lands on whatever is there when it lifts, which its own press may have brought
+// up. So a ring or the shears only act if the press began on them.
+var is_button_pressed = false
+
 // The grips overlap, so the one that the browser finds only shows that some wood is in reach.
 fn shoot_under(event: PointerEvent, limbs: [Limb]) -> Shoot? {
   is_in_reach = is_on(event, ".grip")
@@ -36,6 +40,7 @@ fn is_on(event: PointerEvent, selector: Str) -> Bool {
 }
 
 fn press(event: PointerEvent, limbs: [Limb]) {
+  @is_button_pressed = is_on(event, ".ring, .shears")
   if shoot_under(event, limbs) is some(shoot) { return grab(shoot, event) }
   if event.target_is_self and @drag is none { gardener.choose(none) }
 }
@@ -154,7 +159,12 @@ view Rings(shoot: Shoot) {
     if heading == shoot.heading() { continue }
     place = "translate({point_of(shoot.fork().toward(heading)).coordinates()})"
     if gardener.garden.can_tie(shoot, heading) {
-      <g class="ring" role="presentation" transform={place} on.click={gardener.tie(heading)}>
+      <g
+        class="ring"
+        role="presentation"
+        transform={place}
+        on.click={if @is_button_pressed { gardener.tie(heading) }}
+      >
         <circle class="target" r="26"/>
         <circle r="13"/>
       </g>
@@ -183,7 +193,7 @@ view Shears(limb: Limb) {
     on.pointerleave={preview.cancel()}
     on.click={
       preview.cancel()
-      gardener.prune()
+      if @is_button_pressed { gardener.prune() }
     }
   >
     <circle r={shears_radius}/>
