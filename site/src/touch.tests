@@ -274,3 +274,33 @@ test "with nothing chosen, no tap changes the tree, even where a ring or the she
     screen.tap(tab, bare_wall)
   }
 }
+
+fn espalier_with_leader_chosen() -> BrowserTab {
+  tab = phone_after(0)
+  for button in ["Nursery", "Plant the Espalier"] { tab.tap(button) }
+  tap_screen(tab, 195.0, 245.0)
+  expect card_title(tab) == leader
+  tab
+}
+
+test "a tap on a second shoot, outside the ring on its peg, chooses it" {
+  tab = espalier_with_leader_chosen()
+  tap_screen(tab, 218.0, 228.0)
+  expect card_title(tab) == "Level shoot on A3, 1 right"
+  expect shared_link(tab) == "/?tree={label.write(Form.espalier.garden())}"
+}
+
+test "a tap inside a ring ties, even over wood" {
+  tab = espalier_with_leader_chosen()
+  tap_screen(tab, 226.0, 229.0)
+  expect card_title(tab) == right_arm
+}
+
+test "a second shoot can be dragged from beside a ring, and let go below the picture" {
+  tab = espalier_with_leader_chosen()
+  tab.finger_down(css(".page"), 218.0, 228.0)
+  tab.finger_move(css(".page"), 260.0, 400.0)
+  expect tab.count(css(".dragging")) == 1
+  tab.finger_up()
+  expect tab.count(css(".dragging")) == 0 and card_title(tab) == "Level shoot on A3, 1 right"
+}
