@@ -1,4 +1,5 @@
 // What a finger or a mouse takes hold of. Most of these run in Chromium, with real touches.
+import json
 import random
 import test_tabs { BrowserTab, css, open_blank_tab, open_tab, role, wait }
 import ./forms { Form }
@@ -82,13 +83,14 @@ test "a tap on the middle of any shoot chooses it, and changes nothing" {
   }
 }
 
-// `reach` is how far from the middle of the wood a press takes hold, in the picture's units.
-table Screen | width: Int | height: Int | reach: F64 | has_mouse: Bool {
-  phone      | 390        | 800         | 39.0       | false
-  sideways   | 800        | 390         | 23.0       | false
-  tablet     | 820        | 1180        | 23.0       | false
-  narrow     | 320        | 640         | 39.0       | true
-  desk       | 1280       | 800         | 23.0       | true
+// A press reaches this far from the middle of the wood, or of a ring, in the picture's units.
+table Screen | width: Int | height: Int | reach: F64 | ring_reach: F64 | has_mouse: Bool
+    | has_shears: Bool {
+  phone    | 390  | 800  | 39.0 | 40.0 | false | false
+  sideways | 800  | 390  | 23.0 | 26.0 | false | true
+  tablet   | 820  | 1180 | 23.0 | 26.0 | false | true
+  narrow   | 320  | 640  | 39.0 | 40.0 | true  | false
+  desk     | 1280 | 800  | 23.0 | 26.0 | true  | true
 }
 
 // A page that has this as the gardener's own tree, with nothing for Undo to take back.
@@ -96,7 +98,7 @@ fn Screen.open(self, garden: Garden) -> BrowserTab {
   tab = open_blank_tab()
   if not @has_mouse { tab.add_touch_screen() }
   tab.resize(@width, @height)
-  tab.store(:local, "pear-tree", `"` + label.write(garden) + `"`)
+  tab.store(:local, "pear-tree", json.encode(label.write(garden)))
   tab.visit("/")
   tab
 }
@@ -303,4 +305,55 @@ test "a second shoot can be dragged from beside a ring, and let go below the pic
   expect tab.count(css(".dragging")) == 1
   tab.finger_up()
   expect tab.count(css(".dragging")) == 0 and card_title(tab) == "Level shoot on A3, 1 right"
+}
+
+type Outcome = ties(Heading) | cuts | chooses | open
+
+// What a tap has to do while `shoot` is chosen. It's left open on a border between two answers, and
+// where it's near the shears but on nothing.
+fn outcome_of(point: Point, garden: Garden, shoot: Shoot, screen: Screen) -> Outcome {
+  wood = limbs_of(garden.tree).map(limb => gap_to_drawn(limb, point)).min() else panic("no trunk")
+  if screen.has_shears and not shoot.is_trunk() {
+    shears = (point - place_of_shears(garden, shoot)).length() - 21.0
+    if shears < -hair { return :cuts }
+    if shears < wood + hair { return :open }
+  }
+
+  for (heading, place) in ring_places(garden, shoot) {
+    distance = (point - place).length()
+    ring = distance - 14.25
+    if distance > screen.ring_reach - hair { continue }
+    if ring < wood - hair { return :ties(heading) }
+    return if ring > wood + hair { :chooses } else { :open }
+  }
+
+  if wood == 0.0 { :chooses } else { :open }
+}
+
+test "around the rings and the shears, a tap goes to what it's inside, or else to what's nearest" {
+  set_time_limit(120s)
+  screen = Screen.all[each(0..Screen.all.size)]
+  var luck = random.new(Int(screen))
+  garden = each(Form.espalier.garden(), some_garden(edit luck))
+  tab = screen.open(garden)
+  for _ in 0..16 {
+    shoot = garden.tree.shoots[luck.below(garden.tree.shoots.size)]
+    places = ring_places(garden, shoot).map(ring => ring.1) + [place_of_shears(garden, shoot)]
+    point = somewhere_near(places[luck.below(places.size)], 40.0, edit luck)
+    outcome = outcome_of(point, garden, shoot, screen)
+    middle = curve_of(shoot).at(0.65)
+    if outcome == :open or nearest_names(garden, middle) != [name_of(shoot)] { continue }
+    screen.tap(tab, bare_wall)
+    screen.tap(tab, middle)
+    screen.tap(tab, point)
+    expected = match outcome {
+      :ties(heading) => garden.after_tie(shoot, heading)
+      :cuts => garden.after_cut(shoot)
+      else => garden
+    }
+
+    expect tab.stored(:local, "pear-tree") == json.encode(label.write(expected))
+    if outcome == :chooses { expect nearest_names(garden, point).has(card_title(tab)) }
+    tab.press("ctrl+z")
+  }
 }
