@@ -115,6 +115,8 @@ step with it. It taps each note before the echo. No test covers the delay of a r
 - It has to be on the wood, or beside a shoot's last three quarters. That reaches a quarter of the way
   to the next peg, or nearly half on a phone. A press on the rest of the wall lets the shoot go.
 - A ring ties, and the shears cut, only if they were showing before the press began.
+- They're drawn over the wood, so a tap inside one goes to it, even where the shears hide a shoot. A
+  tap just outside goes to it only if it's nearer than any wood.
 
 ## What you hear
 

@@ -18,19 +18,20 @@ svg:focus:not(:focus-visible) { outline: none; }
 [aria-readonly="true"] .shoot:hover .grip { cursor: default; }
 
 .outline { fill: transparent; stroke-width: 2.5; pointer-events: none; transition: d 0.35s; }
-.shoot.pointed .outline { stroke: #fff8; }
-[aria-readonly="true"] .shoot.pointed .outline { stroke: none; }
-.shoot[aria-selected="true"] .outline { fill: #fff4; stroke: #fff; }
+svg:hover .pointed .outline { stroke: #fff8; }
+svg[aria-readonly="true"] .pointed .outline { stroke: none; }
+svg .shoot[aria-selected="true"] .outline { fill: #fff4; stroke: #fff; }
 
-.ring, .shears { cursor: pointer; }
-.ring circle { fill: #ffd77a22; stroke: var(--sap); stroke-width: 2.5; }
-.ring:hover circle + circle { fill: var(--sap); }
+.ring { cursor: grab; }
+.ring.pointed, .shears { cursor: pointer; }
+.ring circle { fill: #ffd77a22; stroke: var(--sap); }
+.ring.pointed:hover circle + circle { fill: var(--sap); }
 .ring .target { fill: transparent; stroke: none; }
 
 .cross { stroke: var(--cut); stroke-width: 5; stroke-linecap: round; }
 .cut-mark { stroke: var(--cut); stroke-width: 2; stroke-dasharray: 5 4; pointer-events: none; }
 
-.shears circle { fill: #2a1a18; stroke: var(--cut); stroke-width: 2; }
+.shears circle { fill: #2a1a18; stroke: var(--cut); }
 .shears path { fill: none; stroke: var(--cut); stroke-width: 2; stroke-linecap: round; }
 .shears:hover circle { fill: var(--cut); }
 .shears:hover path { stroke: #2a1a18; }

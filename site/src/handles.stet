@@ -1,13 +1,13 @@
 // The layer of the picture that the gardener touches.
 import browser
 import ./gardener
-import ./geometry { height, point_of, point_under, width }
-import ./limbs { Limb, heading_toward }
+import ./geometry { Point, height, point_of, point_under, width }
+import ./limbs { Limb, curve_of, heading_toward }
 import ./navigation { shoot_after }
 import ./player
 import ./preview
 import ./shears { cut_mark, shears_place, shears_radius }
-import ./touch { nearest_limb }
+import ./touch { Button, Target, nearest_limb, target_at }
 import ./tree { Shoot }
 import ./wall { Heading }
 import ./wording { name_of }
@@ -15,24 +15,63 @@ import ./wording { name_of }
 // A press that moves fewer pixels than this is a click, and ties nothing.
 const least_drag = 10.0
 
+const ring_radius = 13.0
+const ring_line = 2.5
+const shears_line = 2.0
+
 data Drag { pointer: Int, shoot: Shoot, start_x: F64, start_y: F64, has_moved: Bool = false }
 
 var drag: Drag? = none
 
-// The shoot that a press would take hold of.
-var pointed: Shoot? = none
+// What a press would go to, where the pointer last was on the picture.
+var pointed: Target? = none
 
-// A finger's click lands on whatever is there when it lifts, which its own press may have brought
-// up. So a ring or the shears only act if the press began on them.
-var is_button_pressed = false
+// What the latest press went to. A finger's click lands on whatever is there when it lifts, which
+// its own press may have brought up, so a ring or the shears only act if they're this.
+var pressed: Target? = none
 
-// The grips overlap, so the one that the browser finds only shows that some wood is in reach.
-fn shoot_under(event: PointerEvent, limbs: [Limb]) -> Shoot? {
-  is_in_reach = is_on(event, ".grip")
-  if not is_in_reach and not event.target_is_self { return none }
-  point = point_under(event)
-  limb = nearest_limb(point, limbs)
-  if is_in_reach or limb.gap_to(point) <= 0.0 { limb.shoot } else { none }
+live rings: List<Button> = gardener.chosen.map(shoot => rings_for(shoot)) else []
+
+live shears: Button? = gardener.chosen.map(shoot => Button {
+  target: :shears,
+  center: shears_center(shoot),
+  radius: shears_radius + shears_line / 2.0,
+})
+
+fn ring_center(shoot: Shoot, heading: Heading) -> Point { point_of(shoot.fork().toward(heading)) }
+
+fn has_ring(shoot: Shoot, heading: Heading) -> Bool {
+  heading != shoot.heading() and gardener.garden.can_tie(shoot, heading)
+}
+
+fn rings_for(shoot: Shoot) -> List<Button> {
+  Heading.all.filter(heading => has_ring(shoot, heading)).map(heading => Button {
+    target: :ring(heading),
+    center: ring_center(shoot, heading),
+    radius: ring_radius + ring_line / 2.0,
+  })
+}
+
+// They keep clear of the woken buds both before the cut and after it, so that they stay still as
+// the pointer comes and goes.
+fn shears_center(shoot: Shoot) -> Point {
+  woken_after = gardener.garden.after_cut(shoot).woken() catch _ { [] }
+  shears_place(curve_of(shoot), gardener.woken + woken_after, gardener.notched)
+}
+
+// The handles overlap, so the one that the browser finds only shows what's in reach.
+fn target_under(event: PointerEvent, limbs: [Limb]) -> Target? {
+  if is_on(event, ".shears") {
+    return target_at(point_under(event), limbs, [try @shears] + @rings)
+  }
+
+  if is_on(event, ".ring") { return target_at(point_under(event), limbs, @rings) }
+  if is_on(event, ".grip") { return target_at(point_under(event), limbs, []) }
+  if not event.target_is_self { return none }
+
+  // No grip covers the foot of the trunk, or the very end of a tip.
+  limb = nearest_limb(point_under(event), limbs)
+  if limb.gap_to(point_under(event)) <= 0.0 { :wood(limb.shoot) } else { none }
 }
 
 fn is_on(event: PointerEvent, selector: Str) -> Bool {
@@ -40,8 +79,8 @@ fn is_on(event: PointerEvent, selector: Str) -> Bool {
 }
 
 fn press(event: PointerEvent, limbs: [Limb]) {
-  @is_button_pressed = is_on(event, ".ring, .shears")
-  if shoot_under(event, limbs) is some(shoot) { return grab(shoot, event) }
+  @pressed = target_under(event, limbs)
+  if @pressed is some(:wood(shoot)) { return grab(shoot, event) }
   if event.target_is_self and @drag is none { gardener.choose(none) }
 }
 
@@ -109,12 +148,11 @@ pub view Handles(limbs: [Limb]) {
     aria-readonly={player.is_playing_life}
     tabindex="0"
     on.pointerdown={press(event, limbs)}
-    on.pointerover={@pointed = shoot_under(event, limbs)}
+    on.pointerover={@pointed = target_under(event, limbs)}
     on.pointermove={
-      @pointed = shoot_under(event, limbs)
+      @pointed = target_under(event, limbs)
       pull(event)
     }
-    on.pointerleave={@pointed = none}
     on.pointerup={let_go(event)}
     on.pointercancel={abandon_drag()}
     on.keydown={press_key(event)}
@@ -124,7 +162,7 @@ pub view Handles(limbs: [Limb]) {
       <g
         id={option_id(limb.id)}
         class="shoot"
-        class.pointed={@pointed == limb.shoot}
+        class.pointed={@pointed == :wood(limb.shoot)}
         role="option"
         aria-label={name_of(limb.shoot)}
         aria-selected={@chosen_id == limb.id}
@@ -140,7 +178,9 @@ pub view Handles(limbs: [Limb]) {
     <g aria-hidden="true">
       if gardener.chosen is some(shoot) { <Rings shoot={shoot}/> }
       if limbs.first_where(limb => limb.id == @chosen_id) is some(limb) {
-        if not limb.shoot.is_trunk() and @drag is none { <Shears limb={limb}/> }
+        if not limb.shoot.is_trunk() and @drag is none and @shears is some(button) {
+          <Shears limb={limb} place={button.center}/>
+        }
       }
     </g>
   </svg>
@@ -157,16 +197,17 @@ fn grip(limb: Limb) -> Text {
 view Rings(shoot: Shoot) {
   for heading in Heading.all {
     if heading == shoot.heading() { continue }
-    place = "translate({point_of(shoot.fork().toward(heading)).coordinates()})"
-    if gardener.garden.can_tie(shoot, heading) {
+    place = "translate({ring_center(shoot, heading).coordinates()})"
+    if has_ring(shoot, heading) {
       <g
         class="ring"
+        class.pointed={@pointed == :ring(heading)}
         role="presentation"
         transform={place}
-        on.click={if @is_button_pressed { gardener.tie(heading) }}
+        on.click={if @pressed == :ring(heading) { gardener.tie(heading) }}
       >
         <circle class="target" r="26"/>
-        <circle r="13"/>
+        <circle r={ring_radius} stroke-width={ring_line}/>
       </g>
     } else if preview.move == :tie(heading) {
       <path class="cross" transform={place} d="M -11 -11 L 11 11 M -11 11 L 11 -11"/>
@@ -174,29 +215,25 @@ view Rings(shoot: Shoot) {
   }
 }
 
-// These keep clear of the woken buds both before the cut and after it, so that they stay still as
-// the pointer comes and goes.
-view Shears(limb: Limb) {
-  live woken_after = gardener.garden.after_cut(limb.shoot).woken() catch _ { [] }
+view Shears(limb: Limb, place: Point) {
   live mark = cut_mark(limb.curve)
-  live place = shears_place(limb.curve, gardener.woken + @woken_after, gardener.notched)
 
   <path
     class="cut-mark"
-    d="M {(@mark + (@mark - @place) * 0.3).coordinates()} L {@place.coordinates()}"
+    d="M {(@mark + (@mark - place) * 0.3).coordinates()} L {place.coordinates()}"
   />
   <g
     class="shears"
     role="presentation"
-    transform="translate({@place.coordinates()})"
+    transform="translate({place.coordinates()})"
     on.pointerenter={preview.consider(:cut)}
     on.pointerleave={preview.cancel()}
     on.click={
       preview.cancel()
-      if @is_button_pressed { gardener.prune() }
+      if @pressed == :shears { gardener.prune() }
     }
   >
-    <circle r={shears_radius}/>
+    <circle r={shears_radius} stroke-width={shears_line}/>
     <path d="M -4 -4 L 9 9 M -4 4 L 9 -9 M -3 -6.5 a 3.4 3.4 0 1 0 0 0.1 M -3 6.5 a 3.4 3.4 0 1 0 0 0.1"/>
   </g>
 }
