@@ -53,6 +53,13 @@ async function stillness() {
   while (document.querySelector(".stage").getAnimations({ subtree: true }).length > 0) await pause(50);
   await frames();
 }
+
+// Every part of the picture, with its markup and each of its styles but those that say how it moves.
+const picture = () => all(".stage svg, .stage svg *").map(part => {
+  const style = getComputedStyle(part);
+  const names = [...style].filter(name => !/^(animation|transition|scroll-behavior)/.test(name));
+  return [part.cloneNode().outerHTML, ...names.map(name => `${name}: ${style.getPropertyValue(name)}`)].join("\\n");
+});
 """
 
 
@@ -90,7 +97,7 @@ class Browser:
         message, _, self.unread = self.unread.partition(b"\0")
         return json.loads(message)
 
-    def open(self, is_reduced):
+    def open(self, is_reduced, width=1280):
         """Opens the page in a new tab, with nothing saved."""
         self.session = {}
         context = self.call("Target.createBrowserContext")
@@ -98,6 +105,7 @@ class Browser:
         self.session = self.call("Target.attachToTarget", flatten=True, **target)
         motion = {"name": "prefers-reduced-motion", "value": "reduce" if is_reduced else "no-preference"}
         self.call("Emulation.setEmulatedMedia", features=[motion])
+        self.call("Emulation.setDeviceMetricsOverride", width=width, height=800, deviceScaleFactor=1, mobile=False)
         self.call("Page.enable")
         self.call("Page.addScriptToEvaluateOnNewDocument", source=HELPERS)
         self.call("Page.navigate", url=f"http://127.0.0.1:{server.server_port}/")
@@ -148,7 +156,41 @@ def the_pulse_still_travels(browser):
         places.update(browser.run("frames().then(() => all('.pulse').map(it => it.getAttribute('transform')))"))
 
 
-CASES = [the_espalier_is_solid_wood, nothing_swells_or_bends, the_pulse_still_travels]
+# Between them these draw young and old wood, each kind of dotted shoot, rings, shears, blossom and pears.
+TOUR = [
+    ["Let a season pass"] * 2,
+    ["Slanting shoot on A3, 1 left", "Prune 3 shoots", "Upright shoot on D3, middle", "Notch level to the right"],
+    ["Slanting shoot on A3, 1 right", "Tie level to the right"],
+    ["Let a season pass", "Lengthen the motif", "Nashi"],
+    ["Undo"] * 4,
+    PLANT + TIE,
+]
+
+
+def the_picture_is_the_same_and_no_part_of_it_is_animated(browser):
+    for width in [1280, 390]:
+        usual = []
+        browser.open(is_reduced=False, width=width)
+        for labels in TOUR:
+            browser.press(*labels)
+            usual.append(browser.run("picture()"))
+        expect("wood" in browser.run("takeAnimated()"), True, "without the setting, the wood is animated")
+
+        browser.open(is_reduced=True, width=width)
+        for labels, expected in zip(TOUR, usual):
+            browser.press(*labels)
+            for part, usual_part in zip(browser.run("picture()"), expected, strict=True):
+                differences = set(part.split("\n")) ^ set(usual_part.split("\n"))
+                expect(sorted(differences), [], f"after {labels}, what differs in {part[:30]}")
+            expect(browser.run("takeAnimated()"), [], f"after {labels}, animated")
+
+
+CASES = [
+    the_espalier_is_solid_wood,
+    nothing_swells_or_bends,
+    the_pulse_still_travels,
+    the_picture_is_the_same_and_no_part_of_it_is_animated,
+]
 
 
 class Handler(http.server.SimpleHTTPRequestHandler):
