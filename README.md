@@ -20,7 +20,7 @@ has been measured by tests but not judged by ear.
     stet run --watch     # serves it at http://127.0.0.1:8080
     stet prove           # proves the claims
     stet test            # runs the tests, some of them in Chromium
-    stet test --scripts  # also listens to the real speaker, which takes Python 3
+    stet test --scripts  # also listens to the real speaker and tries "reduce motion", with Python 3
     slow/longest_life.sh # records the largest life, which takes over a minute
     stet release         # writes the site to site/dist
 
@@ -117,6 +117,11 @@ step with it. It taps each note before the echo. No test covers the delay of a r
 - A ring ties, and the shears cut, only if they were showing before the press began.
 - They're drawn over the wood, so a tap inside one goes to it, even where the shears hide a shoot. A
   tap just outside goes to it only if it's nearer than any wood.
+
+## Less motion
+
+With the system's "reduce motion" on, the tree looks just as it does without, and takes each new shape
+and color at once. The sap's pulse still travels.
 
 ## What you hear
 
@@ -219,7 +224,8 @@ step with it. It taps each note before the echo. No test covers the delay of a r
 
 ## The code
 
-It's all in site/src, apart from the speaker's test in test/ and the largest recording's in slow/.
+It's all in site/src, apart from the tests of the speaker and of less motion in test/, and the largest
+recording's in slow/.
 
 | | |
 |-|-|

@@ -70,6 +70,11 @@ aside h2 { margin: 0; }
 h2 { font: 500 1.2rem var(--font-heading); }
 aside p { margin: 0; }
 
+/* This is here so that it covers every layer of the picture. The sap is drawn frame by frame, and goes on. */
+@media (prefers-reduced-motion: reduce) {
+  .stage svg * { animation: none !important; transition: none !important; }
+}
+
 @media (max-width: 52rem) {
   .page { grid-template: "header" "main" "side" / minmax(0, 1fr); align-content: start; height: auto; }
   .page > header { gap: 0 0.5rem; padding: 0.6rem 0.75rem 0.3rem; }

@@ -43,23 +43,3 @@
 /* A notched bud has a shape of its own, and its stem has dashes. */
 .notched .stem { stroke: var(--notch); stroke-opacity: 1; stroke-width: 4; stroke-dasharray: 7 10; }
 .notched .bud { fill: var(--notch); stroke: var(--notch); stroke-width: 2; stroke-linejoin: round; }
-
-@media (prefers-reduced-motion: reduce) {
-  .sprouting, .blossom, .pear { animation: none; }
-  .wood, .sheen {
-  fill: none;
-  stroke: #ffe6bf;
-  stroke-opacity: 0.28;
-  translate: -1px -1px;
-  transition: d 0.35s;
-}
-
-.twine { stroke: #eedfb8; stroke-width: 1.5; stroke-linecap: round; }
-
-.blossom ellipse { fill: #fff6f2; stroke: #e9c4c8; stroke-width: 0.5; }
-.blossom circle { fill: #c2506a; }
-.pear .stalk { fill: none; stroke: #6d5136; stroke-width: 2.5; }
-.blossom, .pear { animation: sprout 0.9s 0.3s ease-out backwards; }
-
-.leaf, .twine, .blossom, .pear { transition: none; }
-}
