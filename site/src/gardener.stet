@@ -61,6 +61,9 @@ task report_unreadable_save {
 
 // Another tab has changed the garden. The history goes, or Undo would erase that tab's work.
 fn take_up_saved() {
+  // A visitor stays, and so does whatever it's playing.
+  claim if old @plot.shown != old @plot.own { @plot.shown == old @plot.shown and end_loop never called }
+
   @plot = plot_of(saved_garden())
   @history.clear()
   after_jump()

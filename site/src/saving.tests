@@ -1,6 +1,6 @@
 // What's kept in the browser, however a gardener mixes their own work with other trees.
 import json
-import test_tabs { BrowserTab, open_tab }
+import test_tabs { BrowserTab, open_tab, wait }
 import ./forms { Form }
 import ./garden { Garden }
 import ./label
@@ -73,5 +73,51 @@ test "a tree is saved unless it's only being heard, and set aside when another r
     is_replaced = step == :start_over or (step == :season and samples.has(was_shown))
     if is_replaced and was_saved != label.write(Garden {}) { replaced.add(was_saved) }
     expect labels_set_aside(tab).sorted() == replaced.keys().sorted()
+  }
+}
+
+// Each of these leaves a tab visiting, with different steps for Undo and Redo.
+table way_to_visit(way: Int) -> List<Step> {
+  0    => [:link]
+  1    => [:hear]
+  2    => [:link, :hear]
+  3    => [:link, :undo, :redo]
+  else => [:link, :season, :undo]
+}
+
+type Way = Int where 0 <= it <= 4
+type FewSteps = List<Step> where it.size <= 3
+
+test "another tab never takes a visitor away, and nothing that's done next loses that tab's work" (
+  way: Way,
+  elsewhere: FewSteps,
+  next: FewSteps,
+) {
+  set_time_limit(120s)
+  (other, tab) = (with_own_motif(), open_tab("/"))
+  tab.set_frame_rate(1)
+  for step in way_to_visit(way) { take_step(tab, step) }
+  visitor = label_shown(tab)
+  other.click("Adagio")
+  for step in elsewhere {
+    take_step(other, step)
+    wait(100ms)
+  }
+
+  wait(100ms)
+  expect label_shown(tab) == visitor
+  work = label_saved(other)
+  if next.is_empty() {
+    take_step(tab, :undo)
+    expect label_shown(tab) == work
+  }
+
+  // Once the tab is back on the gardener's own tree, a season there is meant to change it.
+  for step in next {
+    if step == :season and label_shown(tab) == work { return }
+    take_step(tab, step)
+    expect label_saved(tab) == work
+      or labels_set_aside(tab).has(work)
+      or work == label.write(Garden {})
   }
 }
