@@ -96,13 +96,19 @@ The proofs cover how the tree and its notes are worked out. For every rule, thes
 - Proved: a tree that came without a past, such as one from an older link, is given one in which each
   year has just the shoots that had grown by then, on wood that had too.
 
+**Another tab's change never takes away a tree that you're visiting.**
+- Proved: taking up another tab's save leaves the visitor as it was, and doesn't call for its loop or
+  its life to end.
+- Only tested: that it plays on, where Undo then goes, and that nothing you do with the visitor loses
+  the other tab's change.
+
 **The tree stays a tree.**
 - Proved: there's always just one trunk, every other shoot grows from one on the tree, and each ends
   at a peg of its own on the wall. A tie changes one heading, and is refused just when the result
   wouldn't fit.
 
-The proofs don't rule out a panic. The one about what the speaker is told to hush also assumes that
-the page behaves as Stet's experimental model says.
+The proofs don't rule out a panic. Those about what the speaker is told to hush and about another tab's
+change also assume that the page behaves as Stet's experimental model says.
 
 The page tests listen through a fake speaker. test/sound.py listens to the real one: it runs the built
 site from a folder in Chromium, steps the page's clock by hand, and has the audio engine render in
@@ -150,17 +156,20 @@ and color at once. The sap's pulse still travels.
   shoot can be chosen, tied, notched or cut. One that was chosen is let go.
 - Stop ends it, and today's tree returns. So does a season, Undo, Redo, planting, a change of music or
   another tab's change, each of which acts on today's tree. No loop starts afterward, unless the
-  change was "Hear a grown tree first".
+  change was "Hear a grown tree first". A visitor's life plays on through another tab's change.
 - Share offers the whole life as one WAV, which runs on until the last echo has died. A life with over
   ten minutes of music gives no file, and the page says why. The echo doesn't count toward that.
   Ten minutes of a full wall took 80 s and 640 MB to record here, for a file of 77 MB.
 
 ## What's kept
 
-- Your tree is saved at every change, and other tabs follow it. Undo doesn't outlast a reload or
-  another tab's change. A browser that's killed may lose its latest saves, up to a minute of them.
+- Your tree is saved at every change, and other tabs that show it follow. Undo's steps don't outlast a
+  reload or another tab's change. A browser that's killed may lose its latest saves, up to a minute of them.
 - A tree from a link, or from "Hear a grown tree first", is only a visitor. It's saved once you
   change it, and Undo takes that back.
+- Another tab's change leaves a visitor as it is, playing or not. Undo then has one step, to your own
+  tree as that tab left it, and that's also the tree that's set aside if you change the visitor. A link
+  to the very tree that you have isn't a visit.
 - Before such a tree or one from the Nursery takes the place of yours, yours is set aside in the
   Nursery, unless it's a bare seedling or one of the Nursery's own. Nothing is ever removed from there.
 - If the save can't be read, the page says so and starts a seedling. The first change copies the old

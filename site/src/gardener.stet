@@ -19,11 +19,12 @@ live saved = storage.slot(
   on.outside_change: take_up_saved(),
 )
 
-// Only the gardener's own tree is saved. Another is shown while they're just visiting it.
-data Plot { shown: Garden, own: Garden }
+// Only the gardener's own tree is saved. A visitor is shown in its place, and is still a visitor if
+// another tab makes the two alike.
+data Plot { own: Garden, visitor: Garden? = none }
 
-var plot = plot_of(saved_garden())
-pub live garden = @plot.shown
+var plot = Plot { own: saved_garden() }
+pub live garden = @plot.visitor else @plot.own
 
 // Counts the changes that are made between loops. Each ends the loop or the life that's playing.
 pub var revision = 0
@@ -38,8 +39,6 @@ pub live can_redo = @history.can_redo()
 pub live forecast = @garden.forecast()
 pub live notched = @garden.notched()
 pub live woken = @garden.woken()
-
-fn plot_of(own: Garden) -> Plot { Plot { shown: own, own } }
 
 fn saved_garden() -> Garden {
   label.read(@saved.value) else panic("the slot's label is readable")
@@ -59,14 +58,15 @@ task report_unreadable_save {
   toasts.show("Your saved tree couldn't be read, so this is a new one.", kind: :error)
 }
 
-// Another tab has changed the garden. The history goes, or Undo would erase that tab's work.
+// Another tab has changed the gardener's own tree. The history goes, or Undo would erase that tab's
+// work. A visitor stays and plays on, with one step that goes back to the tree as that tab left it.
 fn take_up_saved() {
-  // A visitor stays, and so does whatever it's playing.
-  claim if old @plot.shown != old @plot.own { @plot.shown == old @plot.shown and end_loop never called }
+  claim if old @plot.visitor is not none { @plot.visitor == old @plot.visitor and end_loop never called }
 
-  @plot = plot_of(saved_garden())
+  @plot.own = saved_garden()
   @history.clear()
-  after_jump()
+  if @plot.visitor is none { return after_jump() }
+  @history.record(Plot { own: @plot.own })
 }
 
 // Only the chosen shoot can be tied, notched or cut, and none is chosen while the life plays.
@@ -85,23 +85,26 @@ pub fn change_to(garden: Garden) {
 // Makes a tree the gardener's own, as a step that Undo takes back. Unless it was made from their
 // old one, that's set aside first. If it can't be, the new one is only visited.
 fn keep(garden: Garden, is_planted: Bool = false) {
-  is_another_tree = is_planted or @plot.shown != @plot.own
+  is_another_tree = is_planted or @plot.visitor is not none
   @history.record(copy @plot)
-  @plot.shown = garden
-  if is_another_tree and not shelf.set_aside(@plot.own) { return }
-  @plot.own = garden
+  if is_another_tree and not shelf.set_aside(@plot.own) {
+    @plot.visitor = garden
+    return
+  }
+
+  @plot = Plot { own: garden }
   save()
 }
 
 // Shows a different tree. The gardener's own stays saved until this one is changed.
 pub fn visit(garden: Garden) {
   @history.record(copy @plot)
-  @plot.shown = garden
+  @plot.visitor = garden
   after_jump()
 }
 
 pub fn plant(garden: Garden) {
-  if @plot == plot_of(garden) { return player.stop_life() }
+  if @plot == Plot { own: garden } { return player.stop_life() }
   keep(garden, is_planted: true)
   after_jump()
 }

@@ -1,5 +1,6 @@
 // What's kept in the browser, however a gardener mixes their own work with other trees.
 import json
+import random
 import test_tabs { BrowserTab, open_tab, wait }
 import ./forms { Form }
 import ./garden { Garden }
@@ -85,15 +86,15 @@ table way_to_visit(way: Int) -> List<Step> {
   else => [:link, :season, :undo]
 }
 
-type Way = Int where 0 <= it <= 4
-type FewSteps = List<Step> where it.size <= 3
+fn few_steps(edit luck: random.Rng) -> List<Step> {
+  List.filled_by(luck.below(4), _ => Step.all[luck.below(Step.all.size)])
+}
 
-test "another tab never takes a visitor away, and nothing that's done next loses that tab's work" (
-  way: Way,
-  elsewhere: FewSteps,
-  next: FewSteps,
-) {
+test "another tab never takes a visitor away, and nothing that's done next loses that tab's work" {
   set_time_limit(120s)
+  way = each(0..5)
+  var luck = random.new(way * 100 + each(0..8))
+  (elsewhere, next) = (few_steps(edit luck), few_steps(edit luck))
   (other, tab) = (with_own_motif(), open_tab("/"))
   tab.set_frame_rate(1)
   for step in way_to_visit(way) { take_step(tab, step) }

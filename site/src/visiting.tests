@@ -23,7 +23,8 @@ test "a friend's tree plays on through another tab's change, which Undo then goe
   expect figures(second).starts_with("Year 5, 15 shoots, 5 voices") and second.is_visible("Stop")
   expect shared_link(second) == friends_link
   second.click("Undo")
-  expect figures(second) == "Year 3, 8 shoots, 4 voices" and second.is_checked("Allegro")
+  expect figures(second) == "Year 3, 8 shoots, 4 voices"
+    and second.attribute("Allegro", "aria-pressed") == "true"
 }
 
 test "changing a friend's tree sets aside the gardener's own, as the other tab left it" {
