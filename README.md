@@ -28,7 +28,8 @@ has been measured by tests but not judged by ear.
 
 The proofs cover how the tree and its notes are worked out. For every rule, these are only tested:
 - **The controls and the picture:** that a tap, a drag or a key does what was meant, and that the wall,
-  the dotted shoots and their colors, the figures and the roll show what was worked out.
+  the dotted shoots and their colors, the figures and the roll show what was worked out. So is all that's
+  said below about taps and about less motion.
 - **The sound:** that each note reaches the ear once and on time, even after a stall or when the
   audio's clock drifts or stops. So are the synthesizer and the WAV files.
 - **Getting a tree back:** that Undo, a reload, a link or the Nursery gives the same shoots, cuts,
@@ -119,7 +120,8 @@ step with it. It taps each note before the echo. No test covers the delay of a r
 - A press takes hold of the shoot whose wood is nearest, going by its drawn edge. Where wood crosses
   or forks and two are as near, it may be either. A mouse lights up the one that it would take.
 - It has to be on the wood, or beside a shoot's last three quarters. That reaches a quarter of the way
-  to the next peg, or nearly half on a phone. A press on the rest of the wall lets the shoot go.
+  to the next peg, or nearly half on a phone, and the browser may allow a finger a little more. A press
+  on the rest of the wall lets the shoot go.
 - A ring ties, and the shears cut, only if they were showing before the press began.
 - They're drawn over the wood, so a tap inside one goes to it, even where the shears hide a shoot. A
   tap just outside goes to it only if it's nearer than any wood.

@@ -1,5 +1,8 @@
 # Reviews
 
+The bugs in both of these reviews have been fixed, and so have the two things that the second one left
+for the owner to decide.
+
 ## 2027-01-09, a second review, at 4c4874f
 
 The code is the same as in the review below, so its bug is still open too.

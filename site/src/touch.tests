@@ -16,16 +16,11 @@ import ./wording { name_of }
 
 with test_tabs
 
-fn touch_screen(width: Int, height: Int) -> BrowserTab {
+fn phone_after(seasons: Int) -> BrowserTab {
   tab = open_blank_tab()
   tab.add_touch_screen()
-  tab.resize(width, height)
+  tab.resize(390, 800)
   tab.visit("/")
-  tab
-}
-
-fn phone_after(seasons: Int) -> BrowserTab {
-  tab = touch_screen(390, 800)
   for _ in 0..seasons { tab.tap("Let a season pass") }
   wait(2s)
   tab
@@ -355,5 +350,23 @@ test "around the rings and the shears, a tap goes to what it's inside, or else t
     expect tab.stored(:local, "pear-tree") == json.encode(label.write(expected))
     if outcome == :chooses { expect nearest_names(garden, point).has(card_title(tab)) }
     tab.press("ctrl+z")
+  }
+}
+
+test "a tap on the foot of the trunk or the end of a tip chooses it, though no grip is there" {
+  tab = phone_after(1)
+  tap_wall(tab, Point { x: 560.0, y: 626.0 })
+  expect card_title(tab) == trunk
+  tap_wall(tab, bare_wall)
+  tap_wall(tab, Point { x: 650.5, y: 449.5 })
+  expect card_title(tab) == right_arm
+}
+
+test "a finger reaches a little past a grip, and no farther" {
+  tab = phone_after(1)
+  for (x, title) in [(510.0, trunk), (480.0, "Tend the tree")] {
+    tap_wall(tab, bare_wall)
+    tap_wall(tab, Point { x, y: 585.0 })
+    expect card_title(tab) == title
   }
 }
