@@ -61,7 +61,9 @@ task report_unreadable_save {
 // Another tab has changed the gardener's own tree. The history goes, or Undo would erase that tab's
 // work. A visitor stays and plays on, with one step that goes back to the tree as that tab left it.
 fn take_up_saved() {
-  claim if old @plot.visitor is not none { @plot.visitor == old @plot.visitor and end_loop never called }
+  claim if old @plot.visitor is not none {
+    @plot.visitor == old @plot.visitor and end_loop never called
+  }
 
   @plot.own = saved_garden()
   @history.clear()
