@@ -78,3 +78,21 @@ test "hearing a grown tree doesn't cost a newcomer the motif that they've writte
   tab.reload()
   expect figures(tab) == "Year 1, 1 shoot, 1 voice" and tab.is_checked("Step 2, E")
 }
+
+test "Undo has the latest 200 steps, and a new change leaves nothing to redo" {
+  set_time_limit(120s)
+  tab = open_tab("/")
+  for turn in 0..201 {
+    tab.click(if turn % 2 == 0 { "Adagio" } else { "Allegro" })
+  }
+
+  for _ in 0..200 {
+    expect tab.is_enabled("Undo")
+    tab.click("Undo")
+  }
+
+  expect tab.is_disabled("Undo") and tab.attribute("Adagio", "aria-pressed") == "true"
+  expect tab.is_enabled("Redo")
+  tab.click("Bosc")
+  expect tab.is_disabled("Redo")
+}

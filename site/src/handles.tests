@@ -40,6 +40,36 @@ test "Escape abandons a drag" {
   expect tab.count(role(:option, left_arm)) == 1
 }
 
+test "the right mouse button chooses no shoot" {
+  tab = after_seasons(1)
+  wait(2s)
+  point_to(tab, 500.0, 480.0)
+  tab.right_click(css("#tree"))
+  expect tab.attribute(css(".pointed"), "aria-label") == left_arm
+  expect card_title(tab) == "Tend the tree"
+}
+
+test "a dragged shoot springs back when the window loses the focus, and stays chosen" {
+  tab = pulling_left_arm(470.0, 540.0)
+  expect tab.count(role(:option, "Level shoot on D3, 1 left")) == 1
+  tab.hide()
+  tab.show()
+  expect tab.count(role(:option, left_arm)) == 1
+  tab.pointer_up()
+  expect tab.count(role(:option, left_arm)) == 1 and card_title(tab) == left_arm
+}
+
+test "a press that moves 9 pixels only chooses a shoot, and one that moves 11 ties it" {
+  (pixels, name) = each((9.0, left_arm), (11.0, "Level shoot on D3, 1 left"))
+  tab = after_seasons(1)
+  wait(2s)
+  tab.point_at(css(".page"), 469.0, 447.0)
+  tab.pointer_down()
+  tab.point_at(css(".page"), 469.0, 447.0 + pixels)
+  tab.pointer_up()
+  expect card_title(tab) == name and tab.count(role(:option, name)) == 1
+}
+
 test "choosing another shoot in the middle of a drag ties neither" {
   tab = pulling_left_arm(440.0, 550.0)
   tab.press("right")

@@ -35,6 +35,19 @@ test "the recording of one shoot has the motif's pitches, each starting at its o
   }
 }
 
+test "a recording's file is named for the tree's year" {
+  set_time_limit(120s)
+  tab = after_seasons(3)
+  tab.click("Share")
+  for done, what in ["one loop", "its life"] {
+    tab.click("Download {what} as sound")
+    expect becomes_true(30s, () => tab.downloads().size > done)
+  }
+
+  expect tab.downloads().map(file => file.name)
+    == ["pear-tree-fugue-year-4.wav", "pear-tree-fugue-life-to-year-4.wav"]
+}
+
 test "a full wall is loud enough, and doesn't clip" {
   set_time_limit(120s)
   peak = recorded(after_seasons(13)).map(sample => sample.abs()).max() else 0.0

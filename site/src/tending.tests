@@ -3,7 +3,7 @@ import test_tabs { css, open_tab, wait }
 import ./listener { Listener, part }
 import ./speaker { Speaker }
 import ./visitor {
-  after_seasons, card_title, choose, figures, forecast_pegs, leader, left_arm, trunk,
+  after_seasons, card_title, choose, figures, forecast_pegs, leader, left_arm, right_arm, trunk,
 }
 
 with test_tabs, Speaker = Listener {}
@@ -36,6 +36,17 @@ test "a tie that doesn't fit says why, and neither it nor a tie in place is a st
   tab.click("Tie slanting to the left")
   tab.click("Undo")
   expect figures(tab) == "Year 1, 1 shoot, 1 voice" and tab.is_disabled("Undo")
+}
+
+test "the keys can't cut the trunk or tie it off the wires, and the page says why" {
+  tab = open_tab("/")
+  choose(tab, trunk)
+  tab.press("x")
+  expect tab.is_visible("The trunk has to stay.")
+  tab.press("1")
+  expect tab.is_visible("Part of that branch would leave the wires.")
+  expect card_title(tab) == trunk and tab.is_disabled("Undo")
+  expect tab.stored(:local, "pear-tree") is none
 }
 
 test "a cut in the middle of a loop silences that branch, and the others play on in time" {
@@ -73,6 +84,15 @@ test "the arrow keys move through the tree" {
   }
 
   expect visited == [trunk, leader, leader, left_arm, trunk, trunk, left_arm]
+}
+
+test "End and Home choose the last shoot and the first, and the arrow keys go round" {
+  tab = after_seasons(1)
+  tab.focus(css("#tree"))
+  for (key, name) in [("end", right_arm), ("right", trunk), ("left", right_arm), ("home", trunk)] {
+    tab.press(key)
+    expect card_title(tab) == name
+  }
 }
 
 test "the forecast shows a shoot for each unit of vigor, and those are the ones that grow" {

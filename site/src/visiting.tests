@@ -74,3 +74,13 @@ test "another tab's change neither restarts a visitor's loop nor ends its life" 
 
   expect heard[0].size >= 8 and heard[1] == heard[0]
 }
+
+test "a link to the very tree that you have isn't a visit, so its tab follows the others" {
+  first = after_seasons(2)
+  second = open_tab("/?tree=life.3.comice.andante.0312.yyu0l0r0yu1l2r3u2.end")
+  expect figures(second) == "Year 3, 8 shoots, 4 voices"
+  expect second.count(css(".toast")) == 0 and second.is_disabled("Undo")
+  first.click("Allegro")
+  wait(100ms)
+  expect second.attribute("Allegro", "aria-pressed") == "true" and second.is_disabled("Undo")
+}
