@@ -1,8 +1,9 @@
 // The layer of the picture that the gardener touches.
 import browser
+import ./drag
 import ./gardener
 import ./geometry { Point, height, point_of, point_under, width }
-import ./limbs { Limb, curve_of, heading_toward }
+import ./limbs { Limb, curve_of }
 import ./navigation { shoot_after }
 import ./player
 import ./preview
@@ -12,16 +13,9 @@ import ./tree { Shoot }
 import ./wall { Heading }
 import ./wording { name_of }
 
-// A press that moves fewer pixels than this is a click, and ties nothing.
-const least_drag = 10.0
-
 const ring_radius = 13.0
 const ring_line = 2.5
 const shears_line = 2.0
-
-data Drag { pointer: Int, shoot: Shoot, start_x: F64, start_y: F64, has_moved: Bool = false }
-
-var drag: Drag? = none
 
 // What a press would go to, where the pointer last was on the picture.
 var pointed: Target? = none
@@ -80,51 +74,8 @@ fn is_on(event: PointerEvent, selector: Str) -> Bool {
 
 fn press(event: PointerEvent, limbs: [Limb]) {
   @pressed = target_under(event, limbs)
-  if @pressed is some(:wood(shoot)) { return grab(shoot, event) }
-  if event.target_is_self and @drag is none { gardener.choose(none) }
-}
-
-fn grab(shoot: Shoot, event: PointerEvent) {
-  if event.button != 0 or @drag is not none or player.is_playing_life { return }
-  preview.cancel()
-  gardener.choose(shoot.id)
-  @drag = Drag { pointer: event.id, shoot, start_x: event.client_x, start_y: event.client_y }
-}
-
-fn pull(event: PointerEvent) {
-  some(held) = edit @drag else return
-  if held.pointer != event.id { return }
-  distance = (event.client_x - held.start_x).hypot(event.client_y - held.start_y)
-  if distance >= least_drag { held.has_moved = true }
-  if held.has_moved {
-    preview.consider(:tie(heading_toward(held.shoot, point_under(event))))
-  }
-}
-
-fn let_go(event: PointerEvent) {
-  if @drag?.pointer != event.id { return }
-  if preview.move is some(:tie(heading)) { gardener.tie(heading) }
-  abandon_drag()
-}
-
-fn abandon_drag() {
-  @drag = none
-  preview.cancel()
-}
-
-// A key or another finger may cut, tie or leave the shoot that's held.
-task abandon_when_shoot_changes {
-  restart on gardener.chosen
-
-  if @drag is some(held) and held.shoot != gardener.chosen { abandon_drag() }
-}
-
-// A button that's let go in another window is never reported.
-task abandon_on_blur {
-  loop {
-    await Window.wait_for(["blur"])
-    abandon_drag()
-  }
+  if @pressed is some(:wood(shoot)) { return drag.grab(shoot, event) }
+  if event.target_is_self and not drag.is_holding { gardener.choose(none) }
 }
 
 fn press_key(event: KeyEvent) {
@@ -139,7 +90,7 @@ pub view Handles(limbs: [Limb]) {
 
   <svg
     id="tree"
-    class.dragging={@drag?.has_moved == true}
+    class.dragging={drag.is_pulling}
     viewBox="0 0 {width} {height}"
     preserveAspectRatio="xMidYMax meet"
     role="listbox"
@@ -151,12 +102,12 @@ pub view Handles(limbs: [Limb]) {
     on.pointerover={@pointed = target_under(event, limbs)}
     on.pointermove={
       @pointed = target_under(event, limbs)
-      pull(event)
+      drag.pull(event)
     }
-    on.pointerup={let_go(event)}
-    on.pointercancel={abandon_drag()}
+    on.pointerup={drag.let_go(event)}
+    on.pointercancel={drag.abandon()}
     on.keydown={press_key(event)}
-    on.keydown.escape={abandon_drag()}
+    on.keydown.escape={drag.abandon()}
   >
     for limb in limbs {
       <g
@@ -168,7 +119,7 @@ pub view Handles(limbs: [Limb]) {
         aria-selected={@chosen_id == limb.id}
         // A screen reader presses the option itself, and means this shoot even where another
         // crosses it.
-        on.pointerdown={if event.target_is_self { grab(limb.shoot, event) }}
+        on.pointerdown={if event.target_is_self { drag.grab(limb.shoot, event) }}
       >
         <path class="outline" d={limb.outline()}/>
         <path class="grip" d={grip(limb)}/>
@@ -178,7 +129,7 @@ pub view Handles(limbs: [Limb]) {
     <g aria-hidden="true">
       if gardener.chosen is some(shoot) { <Rings shoot={shoot}/> }
       if limbs.first_where(limb => limb.id == @chosen_id) is some(limb) {
-        if not limb.shoot.is_trunk() and @drag is none and @shears is some(button) {
+        if not limb.shoot.is_trunk() and not drag.is_holding and @shears is some(button) {
           <Shears limb={limb} place={button.center}/>
         }
       }
