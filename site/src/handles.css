@@ -13,7 +13,7 @@ svg:focus:not(:focus-visible) { outline: none; }
 /* Chromium lets a finger just miss anything that has a :hover style, so this adds to its reach. */
 .shoot:hover .grip { cursor: grab; }
 #tree.dragging, #tree.dragging * { cursor: grabbing; }
-.grip { fill: none; stroke: transparent; stroke-width: 46; stroke-linejoin: round; }
+.grip { fill: none; stroke: transparent; stroke-linejoin: round; }
 
 [aria-readonly="true"] .shoot:hover .grip { cursor: default; }
 
@@ -26,7 +26,7 @@ svg .shoot[aria-selected="true"] .outline { fill: #fff4; stroke: #fff; }
 .ring.pointed, .shears { cursor: pointer; }
 .ring circle { fill: #ffd77a22; stroke: var(--sap); }
 .ring.pointed:hover circle + circle { fill: var(--sap); }
-.ring .target { fill: transparent; stroke: none; }
+.ring .reach { fill: transparent; stroke: none; }
 
 .cross { stroke: var(--cut); stroke-width: 5; stroke-linecap: round; }
 .cut-mark { stroke: var(--cut); stroke-width: 2; stroke-dasharray: 5 4; pointer-events: none; }
@@ -36,10 +36,10 @@ svg .shoot[aria-selected="true"] .outline { fill: #fff4; stroke: #fff; }
 .shears:hover circle { fill: var(--cut); }
 .shears:hover path { stroke: #2a1a18; }
 
-/* On a phone the shoots need wider grips. The shears would be too small, and easy to hit by
-   mistake, so only the card's button prunes. */
+/* A phone has the wider zones that touch.stet gives. The shears would be too small, and easy to hit
+   by mistake, so only the card's button prunes. */
 @media (max-width: 36rem) {
-  .grip { stroke-width: 78; }
-  .ring .target { r: 40px; }
+  .grip { stroke-width: calc(2 * var(--phone-grip-reach)); }
+  .ring .reach { r: var(--phone-ring-reach); }
   .shears, .cut-mark { display: none; }
 }

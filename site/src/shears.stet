@@ -1,9 +1,11 @@
 // Where the shears are drawn beside the chosen shoot.
+import ./garden { Garden }
 import ./geometry { Curve, Point }
 import ./limbs { curve_of }
 import ./tree { Shoot }
 
 pub const shears_radius = 20.0
+pub const shears_line = 2.0
 
 // They're this far to one side of the shoot, so that a double click can't cut it.
 const offset = 46.0
@@ -13,6 +15,13 @@ const clearance = shears_radius + 10.0
 
 // The point on the wood at which it's cut.
 pub fn cut_mark(curve: Curve) -> Point { curve.at(0.16) }
+
+// The trunk can't be cut, so it has none. They keep clear of the woken buds both before the cut and
+// after it, so that they stay still as the pointer comes and goes.
+pub fn shears_for(shoot: Shoot, garden: Garden, woken: [Shoot], notched: [Shoot]) -> Point? {
+  pruned = garden.after_cut(shoot) catch _ { return none }
+  shears_place(curve_of(shoot), woken + pruned.woken(), notched)
+}
 
 // They go on the shoot's lower side. If they would hide one of the `woken` there, they go on its
 // other side, or else farther back or along. Where that leaves a choice, they keep off the
