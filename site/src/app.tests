@@ -1,6 +1,6 @@
 import test_tabs { css, open_tab }
 import ./listener { Listener }
-import ./visitor { after_seasons, card_title, choose, figures, left_arm }
+import ./page_steps { after_seasons, card_title, choose, figures, left_arm }
 
 with test_tabs, Speaker = Listener {}
 

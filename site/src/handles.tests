@@ -1,5 +1,5 @@
 import test_tabs { BrowserTab, css, role, wait }
-import ./visitor { after_seasons, card_title, choose, figures, forecast_pegs, leader, left_arm }
+import ./page_steps { after_seasons, card_title, choose, figures, forecast_pegs, leader, left_arm }
 
 with test_tabs
 

@@ -1,6 +1,6 @@
 import random
 import ./forms { Form }
-import ./sketches { Act, after, cut_words, notch_words, words }
+import ./sketches { Act, after, aged, cut_words, notch_words, tended, words }
 import ./tree { Shoot }
 
 test "a garden reads back as it was written" (
@@ -9,8 +9,7 @@ test "a garden reads back as it was written" (
   variety: Variety,
   tempo: Tempo,
 ) {
-  var garden = Garden { motif, variety, tempo }
-  for act in acts { garden = after(garden, act) }
+  garden = tended(Garden { motif, variety, tempo }, acts)
   expect read(write(garden)) == garden
 }
 
@@ -52,9 +51,7 @@ test "a tree with five ties or cuts a year has a short label, which reads back" 
 // of old shoots, with ids that are far apart.
 test "so has one that has been tended for a million years" {
   set_time_limit(120s)
-  var young = Garden {}
-  for _ in 0..12 { young = after(young, :season) }
-  shoots = young.tree.shoots.map(it => Shoot { ..it, id: it.id * 80_000 })
+  shoots = aged(Garden {}, 12).tree.shoots.map(it => Shoot { ..it, id: it.id * 80_000 })
   tree = Tree.of(shoots) else panic("it's the same tree")
   garden = tended_hard(Garden { tree, year: 1_000_000 }, 19, 1)
   expect garden.past.size == 19 and write(garden).size < 1900 and read(write(garden)) == garden
@@ -75,9 +72,7 @@ test "a new shoot can't pass for one that was cut in the same year" {
 }
 
 test "a label that's cut short anywhere is refused" (acts: List<Act>, variety: Variety) {
-  var garden = Garden { variety }
-  for act in acts { garden = after(garden, act) }
-  text = write(garden)
+  text = write(tended(Garden { variety }, acts))
   for size in 0..text.size { expect read(text[..size]) is none }
 }
 
@@ -97,8 +92,8 @@ test "whatever a link opens reads back from its save, however it's tended" (
   years_to_spare: u8,
   acts: List<Act>,
 ) {
-  var garden = open_in_year(last_year_of_a_link() - years_to_spare) else panic("it didn't open")
-  for act in acts { garden = after(garden, act) }
+  opened = open_in_year(last_year_of_a_link() - years_to_spare) else panic("it didn't open")
+  garden = tended(opened, acts)
   expect read(write(garden)).map(write) == write(garden)
 }
 
@@ -207,8 +202,8 @@ test "so is one whose changes make no sense" {
 }
 
 test "a tree with the highest id that a label allows still reads back after more seasons" {
-  var garden = read("life.2.comice.andante.0312.yu0p131.end") else panic("it couldn't be read")
-  for _ in 0..3 { garden = after(garden, :season) }
+  opened = read("life.2.comice.andante.0312.yu0p131.end") else panic("it couldn't be read")
+  garden = aged(opened, 3)
   expect garden.year == 5 and read(write(garden)) == garden
 }
 

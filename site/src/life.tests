@@ -2,20 +2,12 @@ import ./forms { Form }
 import ./label
 import ./motif { Motif }
 import ./performance { cues }
-import ./sketches { Act, after, named, words }
+import ./sketches { Act, after, aged, named, words }
 import ./wall { Heading }
 
 fn sizes(garden: Garden) -> List<Int> { years(garden).map(it => it.tree.shoots.size) }
 
 fn opened(text: Str) -> Garden { label.read_link(text) else panic("it couldn't be read") }
-
-fn aged(take garden: Garden, seasons: Int) -> Garden {
-  for _ in 0..seasons {
-    garden = garden.after_season() else panic("the wall is full")
-  }
-
-  garden
-}
 
 fn with_leader_cut_in_year_4() -> Garden {
   garden = aged(Garden {}, 3)

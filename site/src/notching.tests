@@ -4,8 +4,9 @@ import ./geometry { point_of }
 import ./listener { Listener }
 import ./speaker { Speaker }
 import ./tuning { wire_name }
-import ./visitor {
-  after_seasons, card_title, choose, figures, forecast_pegs, leader, right_arm, shared_link, trunk,
+import ./page_steps {
+  after_seasons, card_title, choose, figures, forecast_pegs, leader, prune, right_arm, shared_link,
+  trunk,
 }
 import ./wall { Peg, peg_count }
 
@@ -71,8 +72,7 @@ test "notched buds grow however low and shaded they are, and no notch outlasts t
 
 test "a notch gets its peg before a woken bud, and can put back a cut shoot" {
   tab = after_seasons(3)
-  choose(tab, leader)
-  tab.click(css(".prune"))
+  prune(tab, leader)
   expect dotted(tab).starts_with("D3 1 woken, ")
   notch(tab, trunk, to_the_right)
   expect dotted(tab).starts_with("D3 1 notched, D3 -1 woken, ")
@@ -144,8 +144,7 @@ test "a notch on a full wall is dotted, and grows once a cut lets the season pas
   tab = after_seasons(13)
   notch(tab, "Level shoot on D3, 2 right", to_the_right)
   expect dotted(tab) == "D3 3 notched" and tab.is_disabled("Let a season pass")
-  choose(tab, leader)
-  tab.click(css(".prune"))
+  prune(tab, leader)
   expect dotted(tab).starts_with("D3 3 notched, ") and forecast_pegs(tab).size == 5
   tab.click("Let a season pass")
   choose(tab, "Level shoot on D3, 3 right")

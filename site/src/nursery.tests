@@ -1,5 +1,5 @@
 import test_tabs { css, open_tab, wait }
-import ./visitor { after_seasons, figures }
+import ./page_steps { after_seasons, figures }
 
 with test_tabs
 

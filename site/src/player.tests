@@ -4,7 +4,7 @@ import ./label
 import ./listener { Listener, part }
 import ./motif { Motif }
 import ./sketches { scramble }
-import ./visitor { choose }
+import ./page_steps { choose }
 import ./wall { Heading }
 import ./wording { name_of }
 

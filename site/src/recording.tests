@@ -1,7 +1,7 @@
 // These listen to what the browser's own audio engine makes of the tree.
 import test_tabs { BrowserTab, becomes_true, css, open_tab, wait }
 import ./label
-import ./visitor { after_seasons, choose, leader }
+import ./page_steps { after_seasons, leader, prune }
 
 with test_tabs
 
@@ -59,8 +59,8 @@ fn peak_of(wave: [F64]) -> F64 { wave.map(sample => sample.abs()).max() else 0.0
 test "the recording of a life has each year at its own time, and then the echo" {
   set_time_limit(120s)
   tab = after_seasons(3)
-  choose(tab, leader)
-  for button in ["Prune 3 shoots", "Let a season pass"] { tab.click(button) }
+  prune(tab, leader)
+  tab.click("Let a season pass")
   wave = recorded(tab, what: "its life")
   expect wave.size == (23_750 + 2_575) * 32
   for year in [0, 1750, 5000, 9750, 16000] {

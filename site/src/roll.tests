@@ -1,7 +1,7 @@
 import test_tabs { BrowserTab, css, open_tab, wait }
 import ./listener { Listener }
 import ./speaker { Speaker }
-import ./visitor { after_seasons, choose, left_arm }
+import ./page_steps { after_seasons, choose, left_arm }
 
 with test_tabs, Speaker = Listener {}
 

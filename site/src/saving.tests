@@ -6,6 +6,7 @@ import ./forms { Form }
 import ./garden { Garden }
 import ./label
 import ./listener { Listener }
+import ./page_steps { shared_label }
 import ./shelf { Shelf }
 import ./speaker { Speaker }
 
@@ -38,13 +39,6 @@ fn with_own_motif() -> BrowserTab {
   tab
 }
 
-fn label_shown(tab: BrowserTab) -> Text {
-  tab.click("Share")
-  link = tab.value("Link")
-  tab.click("Done")
-  link.cut('=').1 else panic("a link has a tree")
-}
-
 fn label_saved(tab: BrowserTab) -> Text {
   json.decode<Text>(tab.stored(:local, "pear-tree") else panic("a tree has been saved"))
 }
@@ -65,7 +59,7 @@ test "a tree is saved unless it's only being heard, and set aside when another r
   for step in steps {
     (was_shown, was_saved) = (copy shown, label_saved(tab))
     take_step(tab, step)
-    shown = label_shown(tab)
+    shown = shared_label(tab)
     if step == :link or (step == :hear and shown != was_shown) { beneath[shown] = was_saved }
     expect label_saved(tab) == if samples.has(shown) { beneath[shown] } else { shown }
     if step == :reload { expect shown == was_saved }
@@ -98,7 +92,7 @@ test "another tab never takes a visitor away, and nothing that's done next loses
   (other, tab) = (with_own_motif(), open_tab("/"))
   tab.set_frame_rate(1)
   for step in way_to_visit(way) { take_step(tab, step) }
-  visitor = label_shown(tab)
+  visitor = shared_label(tab)
   other.click("Adagio")
   for step in elsewhere {
     take_step(other, step)
@@ -106,16 +100,16 @@ test "another tab never takes a visitor away, and nothing that's done next loses
   }
 
   wait(100ms)
-  expect label_shown(tab) == visitor
+  expect shared_label(tab) == visitor
   work = label_saved(other)
   if next.is_empty() {
     take_step(tab, :undo)
-    expect label_shown(tab) == work
+    expect shared_label(tab) == work
   }
 
   // Once the tab is back on the gardener's own tree, a season there is meant to change it.
   for step in next {
-    if step == :season and label_shown(tab) == work { return }
+    if step == :season and shared_label(tab) == work { return }
     take_step(tab, step)
     expect label_saved(tab) == work
       or labels_set_aside(tab).has(work)

@@ -1,5 +1,5 @@
 import test_tabs { css, open_tab, wait }
-import ./visitor { after_seasons, choose, figures, leader }
+import ./page_steps { after_seasons, figures, leader, prune, shared_link }
 
 with test_tabs
 
@@ -8,8 +8,7 @@ const link = "/?tree=3.bosc.allegro.0x12.u-0L1"
 test "seasons, cuts, notes and undoing all outlast a reload" {
   tab = after_seasons(1)
   tab.click("Step 2, E")
-  choose(tab, leader)
-  tab.click("Prune 1 shoot")
+  prune(tab, leader)
   tab.reload()
   expect figures(tab) == "Year 2, 3 shoots, 2 voices" and tab.is_checked("Step 2, E")
   tab.click("Let a season pass")
@@ -32,7 +31,8 @@ test "a copied link opens the same tree for a friend" {
   tab.click("Share")
   tab.click("Copy")
   expect tab.copied() == tab.value("Link")
-  friend = open_tab("/?{tab.value("Link").cut('?').1 else ""}", browser: "friend")
+  tab.click("Done")
+  friend = open_tab(shared_link(tab), browser: "friend")
   expect figures(friend) == "Year 3, 8 shoots, 4 voices" and friend.is_visible("moonlit scale")
 }
 

@@ -1,14 +1,12 @@
 import ./garden { Garden }
-import ./sketches { Act, after }
+import ./sketches { Act, after, aged, tended }
 
 fn gap(place: Point, curve: Curve, from: F64 = 0.0) -> F64 {
   List.filled_by(101, i => (curve.at(from + (1.0 - from) * F64(i) / 100.0) - place).length()).min()
     else 0.0
 }
 
-fn expect_clear_shears(acts: [Act]) {
-  var garden = Garden {}
-  for act in acts { garden = after(garden, act) }
+fn expect_clear_shears(garden: Garden) {
   for shoot in garden.tree.shoots[1..] {
     woken = garden.woken() + garden.after_cut(shoot).woken()
     place = shears_place(curve_of(shoot), woken, garden.notched())
@@ -27,16 +25,16 @@ test "the shears hide no woken bud, and are off the shoot that they would cut" (
   acts: Acts,
 ) {
   set_time_limit(120s)
-  expect_clear_shears(List.filled(age, Act.season) + acts)
+  expect_clear_shears(tended(aged(Garden {}, age), acts))
 }
 
 test "shears that are moved along a bent shoot are still off it" {
   tending: List<Act> = [:cut(15), :cut(16), :tie(18, :right), :cut(3), :season, :season, :cut(15)]
-  expect_clear_shears(List.filled(3, Act.season) + tending)
+  expect_clear_shears(tended(aged(Garden {}, 3), tending))
 }
 
 test "the shears move off a notched bud" {
-  garden = after(after(Garden {}, :season), :notch(0, :right))
+  garden = after(aged(Garden {}, 1), :notch(0, :right))
   (leader, stem) = (curve_of(garden.tree.shoots[1]), curve_of(garden.notched()[0]))
   expect gap(shears_place(leader, [], []), stem) < shears_radius + 5.0
   expect gap(shears_place(leader, [], garden.notched()), stem) > shears_radius + 5.0

@@ -76,3 +76,16 @@ pub fn after(garden: Garden, act: Act) -> Garden {
     }
   }
 }
+
+pub fn tended(take garden: Garden, acts: [Act]) -> Garden {
+  for act in acts { garden = after(garden, act) }
+  garden
+}
+
+pub fn aged(take garden: Garden, seasons: Int) -> Garden {
+  for _ in 0..seasons {
+    garden = garden.after_season() else panic("the wall is full")
+  }
+
+  garden
+}

@@ -2,7 +2,7 @@
 import test_tabs { css, open_tab, wait }
 import ./listener { Listener }
 import ./speaker { Speaker }
-import ./visitor { after_seasons, choose, foliage, leader, shared_link }
+import ./page_steps { after_seasons, foliage, leader, prune, shared_link }
 
 with test_tabs, Speaker = Listener {}
 
@@ -37,8 +37,7 @@ test "the trunk's leaves turn bluer as the tree shades them" {
 
 test "a pruned tree's leaves and blossom keep their places after a reload, and in a link" {
   tab = after_seasons(3)
-  choose(tab, leader)
-  tab.click(css(".prune"))
+  prune(tab, leader)
   before = foliage(tab)
   expect before.size == 10 * 4 + 3
   expect foliage(open_tab(shared_link(tab), browser: "friend")) == before

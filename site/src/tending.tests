@@ -2,8 +2,9 @@
 import test_tabs { css, open_tab, wait }
 import ./listener { Listener, part }
 import ./speaker { Speaker }
-import ./visitor {
-  after_seasons, card_title, choose, figures, forecast_pegs, leader, left_arm, right_arm, trunk,
+import ./page_steps {
+  after_seasons, card_title, choose, figures, forecast_pegs, leader, left_arm, prune, right_arm,
+  trunk,
 }
 
 with test_tabs, Speaker = Listener {}
@@ -49,12 +50,20 @@ test "the keys can't cut the trunk or tie it off the wires, and the page says wh
   expect tab.stored(:local, "pear-tree") is none
 }
 
+test "Prune says how many shoots the cut would take" {
+  tab = open_tab("/")
+  for button in ["Prune 1 shoot", "Prune 2 shoots", "Prune 3 shoots"] {
+    tab.click("Let a season pass")
+    choose(tab, leader)
+    expect tab.is_enabled(button)
+  }
+}
+
 test "a cut in the middle of a loop silences that branch, and the others play on in time" {
   tab = after_seasons(2)
   tab.click("Play")
   wait(1500ms)
-  choose(tab, leader)
-  tab.click("Prune 2 shoots")
+  prune(tab, leader)
   wait(1200ms)
   expect figures(tab) == "Year 3, 6 shoots, 3 voices"
   expect part(Speaker.heard, 1) == [(1000, 220), (1250, 330)]
@@ -65,8 +74,7 @@ test "a cut in the middle of a loop silences that branch, and the others play on
 
 test "a cut can be undone and redone" {
   tab = after_seasons(1)
-  choose(tab, leader)
-  tab.click("Prune 1 shoot")
+  prune(tab, leader)
   expect card_title(tab) == "Tend the tree" and tab.is_disabled("Redo")
   tab.click("Undo")
   expect figures(tab) == "Year 2, 4 shoots, 3 voices"
@@ -121,8 +129,7 @@ test "a full wall lets no season pass until something is pruned" {
   tab = after_seasons(13)
   expect figures(tab).starts_with("Year 14, 63 shoots") and tab.is_disabled("Let a season pass")
   expect tab.has_text(css(".advice"), "no room for 5 more") and forecast_pegs(tab).is_empty()
-  choose(tab, leader)
-  tab.click(css(".prune"))
+  prune(tab, leader)
   expect tab.is_enabled("Let a season pass") and forecast_pegs(tab).size == 5
 }
 

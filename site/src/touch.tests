@@ -8,9 +8,9 @@ import ./geometry { Point, point_of }
 import ./label
 import ./limbs { Limb, curve_of, limbs_of }
 import ./shears { shears_place }
-import ./sketches { after, sketch }
+import ./sketches { after, aged, sketch }
 import ./tree { Shoot }
-import ./visitor { card_title, choose, leader, left_arm, right_arm, shared_link, trunk }
+import ./page_steps { card_title, choose, leader, left_arm, right_arm, shared_link, trunk }
 import ./wall { Heading }
 import ./wording { name_of }
 
@@ -51,12 +51,6 @@ test "a drag from the middle of the leader pulls the leader" {
   expect shared_link(tab) == before
 }
 
-fn eight_season_tree() -> Garden {
-  var garden = Garden {}
-  for _ in 0..8 { garden = after(garden, :season) }
-  garden
-}
-
 // `point` is in the picture's units.
 fn tap_wall(tab: BrowserTab, point: Point) {
   tab.finger_down(css("#tree"), point.x, point.y)
@@ -68,7 +62,7 @@ const bare_wall = Point { x: 20.0, y: 20.0 }
 test "a tap on the middle of any shoot chooses it, and changes nothing" {
   set_time_limit(120s)
   (garden, size) =
-    each((eight_season_tree(), 38), (Form.fan.garden(), 42), (Form.windswept.garden(), 30))
+    each((aged(Garden {}, 8), 38), (Form.fan.garden(), 42), (Form.windswept.garden(), 30))
   expect garden.tree.shoots.size == size
   tab = Screen.phone.open(garden)
   for shoot in garden.tree.shoots {
@@ -202,7 +196,7 @@ test "either of two shoots that cross can be chosen by its name" {
 }
 
 test "the mouse lights up the shoot that a click would choose" {
-  tab = Screen.narrow.open(after(Garden {}, :season))
+  tab = Screen.narrow.open(aged(Garden {}, 1))
   tab.point_at(css("#tree"), 560.0, 495.0)
   expect tab.attribute(css(".pointed"), "aria-label") == leader
   tab.point_at(css("#tree"), 530.0, 495.0)
@@ -259,7 +253,7 @@ test "with nothing chosen, no tap changes the tree, even where a ring or the she
   set_time_limit(120s)
   screen = each(Screen.phone, :sideways, :tablet)
   var luck = random.new(Int(screen))
-  garden = each(after(Garden {}, :season), Form.fan.garden())
+  garden = each(aged(Garden {}, 1), Form.fan.garden())
   tab = screen.open(garden)
   for _ in 0..20 {
     shoot = garden.tree.shoots[luck.below(garden.tree.shoots.size)]

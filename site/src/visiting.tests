@@ -2,7 +2,7 @@
 import test_tabs { BrowserTab, css, open_tab, wait }
 import ./listener { Listener }
 import ./speaker { Speaker }
-import ./visitor { after_seasons, figures, shared_link }
+import ./page_steps { after_seasons, figures, shared_link }
 
 with test_tabs, Speaker = Listener {}
 

@@ -2,8 +2,9 @@
 import test_tabs { BrowserTab, css, open_tab, role }
 import ./listener { Listener }
 import ./speaker { Speaker }
-import ./visitor {
-  after_seasons, choose, figures, forecast_pegs, leader, left_arm, right_arm, trunk,
+import ./page_steps {
+  after_seasons, choose, figures, forecast_pegs, leader, left_arm, prune, right_arm, shared_link,
+  trunk,
 }
 
 with test_tabs, Speaker = Listener {}
@@ -20,11 +21,6 @@ const after_leader: List<Text> = [
 const pegs_after_leader: List<Text> = [
   "650.0 540.0", "470.0 90.0", "380.0 90.0", "110.0 90.0", "1010.0 90.0",
 ]
-
-fn prune(tab: BrowserTab, name: Str) {
-  choose(tab, name)
-  tab.click(css(".prune"))
-}
 
 // Lets a season pass, and names the new shoots in the order that they grew.
 fn season(tab: BrowserTab) -> List<Text> {
@@ -109,10 +105,7 @@ test "a cut still wakes its bud after a reload, a link or Undo and Redo" {
   prune(tab, leader)
   match each(Detour.reload, Detour.link, Detour.undo_and_redo, Detour.undone_season) {
     :reload => tab.reload()
-    :link => {
-      tab.click("Share")
-      tab = open_tab("/?{tab.value("Link").cut('?').1 else ""}", browser: "friend")
-    }
+    :link => tab = open_tab(shared_link(tab), browser: "friend")
     :undo_and_redo => for button in ["Undo", "Redo"] { tab.click(button) }
     :undone_season => for button in ["Let a season pass", "Undo"] { tab.click(button) }
   }

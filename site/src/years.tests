@@ -8,8 +8,8 @@ import ./performance { Tone }
 import ./score { loop_ticks }
 import ./sketches { Act, after }
 import ./speaker { Speaker, now_ms }
-import ./visitor {
-  after_seasons, card_title, choose, figures, foliage, leader, left_arm, shared_link,
+import ./page_steps {
+  after_seasons, card_title, choose, figures, foliage, leader, left_arm, prune, shared_link,
 }
 
 with test_tabs, Speaker = Listener {}
@@ -275,8 +275,7 @@ test "Undo brings back a year that a season pushed out" {
 
 fn with_leader_cut_in_year_4() -> BrowserTab {
   tab = after_seasons(3)
-  choose(tab, leader)
-  tab.click(css(".prune"))
+  prune(tab, leader)
   tab.click("Let a season pass")
   tab
 }
@@ -348,8 +347,8 @@ test "on a phone the wall and Prune share the screen, and the year that's playin
   tab = open_tab("/?tree={each(30, 1_000_000_000)}.comice.allegro.031.u-0u2")
   tab.resize(390, 800)
   choose(tab, leader)
-  prune = tab.bounding_box(css(".prune"))
-  expect tab.bounding_box(css("#tree")).y >= 0.0 and prune.y + prune.height <= 800.0
+  button = tab.bounding_box(css(".prune"))
+  expect tab.bounding_box(css("#tree")).y >= 0.0 and button.y + button.height <= 800.0
   expect not tab.overflows_horizontally(css("html"))
   tab.set_frame_rate(2)
   begin(tab)

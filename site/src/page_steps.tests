@@ -13,6 +13,12 @@ pub fn after_seasons(count: Int) -> BrowserTab {
 }
 
 pub fn choose(tab: BrowserTab, name: Str) { tab.click(role(:option, name)) }
+
+pub fn prune(tab: BrowserTab, name: Str) {
+  choose(tab, name)
+  tab.click(css(".prune"))
+}
+
 pub fn figures(tab: BrowserTab) -> Text { tab.texts(css(".figures li")).join(", ") }
 pub fn card_title(tab: BrowserTab) -> Text { tab.texts(css(".shoot-card h2")).join("") }
 
@@ -24,13 +30,15 @@ pub fn forecast_pegs(tab: BrowserTab) -> List<Text> {
   })
 }
 
-// The address of the link that Share offers.
-pub fn shared_link(tab: BrowserTab) -> Text {
+// The label in the link that Share offers.
+pub fn shared_label(tab: BrowserTab) -> Text {
   tab.click("Share")
-  query = tab.value("Link").cut('?').1 else panic("a link has a query")
+  label = tab.value("Link").cut_text("?tree=").1 else panic("a link has a tree")
   tab.click("Done")
-  "/?{query}"
+  label
 }
+
+pub fn shared_link(tab: BrowserTab) -> Text { "/?tree={shared_label(tab)}" }
 
 // Where each leaf and each blossom is drawn, shoot by shoot.
 pub fn foliage(tab: BrowserTab) -> List<Text> {
