@@ -1,12 +1,13 @@
 // Notching buds on the page.
 import test_tabs { BrowserTab, css, open_blank_tab, open_tab, role, wait }
+import ./detours { Detour, after_detour }
 import ./geometry { point_of }
 import ./listener { Listener }
 import ./speaker { Speaker }
 import ./tuning { wire_name }
 import ./page_steps {
-  after_seasons, card_title, choose, figures, forecast_pegs, leader, prune, right_arm, shared_link,
-  trunk,
+  after_seasons, card_title, choose, figures, forecast_pegs, leader, prune, right_arm, trunk,
+  with_two_low_notches,
 }
 import ./wall { Peg, peg_count }
 
@@ -54,12 +55,6 @@ test "a notch is dotted first, a second press takes it away, and Undo brings it 
 }
 
 const two_low_arms = "D3 -1 notched, D3 1 notched, D5 0, D5 -1, D5 -2"
-
-fn with_two_low_notches() -> BrowserTab {
-  tab = after_seasons(3)
-  for button in [to_the_left, to_the_right] { notch(tab, trunk, button) }
-  tab
-}
 
 test "notched buds grow however low and shaded they are, and no notch outlasts the season" {
   tab = with_two_low_notches()
@@ -170,22 +165,8 @@ test "a loop plays on through a notch and its removal, and no note changes" {
   expect heard[0].size == 32 and heard[1] == heard[0] and notch_count(tab) == 1
 }
 
-type Detour = reload | link | nursery | other_tab | undone_season
-
 test "a reload, a link, the nursery, another tab or Undo has the same notches" {
-  var tab = with_two_low_notches()
-  match Detour.all[each(0..Detour.all.size)] {
-    :reload => tab.reload()
-    :link => tab = open_tab(shared_link(tab), browser: "friend")
-    :nursery => {
-      for button in ["Nursery", "Plant the Fan"] { tab.click(button) }
-      tab.reload()
-      for button in ["Nursery", "Plant the Tree of year 4"] { tab.click(button) }
-    }
-    :other_tab => tab = open_tab("/")
-    :undone_season => for button in ["Let a season pass", "Undo"] { tab.click(button) }
-  }
-
+  tab = after_detour(with_two_low_notches(), each(Detour.all))
   choose(tab, trunk)
   expect dotted(tab) == two_low_arms and pressed(tab) == 2
 }
@@ -208,16 +189,6 @@ test "a seedling with nothing but a notch is set aside too" {
   }
 
   expect dotted(tab).starts_with("D3 1 notched, ")
-}
-
-test "a link with notches is refused with any number of characters gone from the end" {
-  set_time_limit(5m)
-  link = shared_link(with_two_low_notches())
-  friend = open_tab("/", browser: "friend")
-  for size in "/?tree=".size..link.size {
-    friend.visit(link[..size])
-    expect friend.has_text(css(".toast"), "cut short") and figures(friend).starts_with("Year 1,")
-  }
 }
 
 test "notches change no note of the life, and none shows while it plays" {

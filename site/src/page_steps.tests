@@ -19,6 +19,20 @@ pub fn prune(tab: BrowserTab, name: Str) {
   tab.click(css(".prune"))
 }
 
+pub fn with_two_low_notches() -> BrowserTab {
+  tab = after_seasons(3)
+  choose(tab, trunk)
+  for side in ["left", "right"] { tab.click("Notch level to the {side}") }
+  tab
+}
+
+pub fn with_leader_cut_in_year_4() -> BrowserTab {
+  tab = after_seasons(3)
+  prune(tab, leader)
+  tab.click("Let a season pass")
+  tab
+}
+
 pub fn figures(tab: BrowserTab) -> Text { tab.texts(css(".figures li")).join(", ") }
 pub fn card_title(tab: BrowserTab) -> Text { tab.texts(css(".shoot-card h2")).join("") }
 

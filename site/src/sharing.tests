@@ -1,5 +1,8 @@
 import test_tabs { css, open_tab, wait }
-import ./page_steps { after_seasons, figures, leader, prune, shared_link }
+import ./page_steps {
+  after_seasons, figures, leader, prune, shared_link, with_leader_cut_in_year_4,
+  with_two_low_notches,
+}
 
 with test_tabs
 
@@ -52,6 +55,18 @@ test "a broken link says so, and changes nothing" {
   tab = after_seasons(1)
   tab.visit("/?tree=3.bosc.alle")
   expect tab.has_text(css(".toast"), "cut short") and figures(tab) == "Year 2, 4 shoots, 3 voices"
+}
+
+test "a link with notches or a life is refused with any number of characters gone from the end" {
+  set_time_limit(5m)
+  tab = if each(false, true) { with_two_low_notches() } else { with_leader_cut_in_year_4() }
+  whole = shared_link(tab)
+  friend = open_tab("/", browser: "friend")
+  for size in "/?tree=".size..whole.size {
+    friend.visit(whole[..size])
+    expect friend.has_text(css(".toast"), "cut short") and figures(friend).starts_with("Year 1,")
+    expect friend.texts(css("#years button")) == ["1"]
+  }
 }
 
 test "opening a link leaves the page at its own address, and the next link starts with that" {

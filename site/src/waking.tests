@@ -1,10 +1,10 @@
 // The buds that a cut wakes, as the page shows them.
 import test_tabs { BrowserTab, css, open_tab, role }
+import ./detours { Detour, after_detour }
 import ./listener { Listener }
 import ./speaker { Speaker }
 import ./page_steps {
-  after_seasons, choose, figures, forecast_pegs, leader, left_arm, prune, right_arm, shared_link,
-  trunk,
+  after_seasons, choose, figures, forecast_pegs, leader, left_arm, prune, right_arm, trunk,
 }
 
 with test_tabs, Speaker = Listener {}
@@ -98,18 +98,10 @@ test "a cut moves with its shoot in a tie" {
   expect grew[0] == "Level shoot on D3, 2 right" and are_on("D4", 3, grew[1..])
 }
 
-type Detour = reload | link | undo_and_redo | undone_season
-
-test "a cut still wakes its bud after a reload, a link or Undo and Redo" {
-  var tab = after_seasons(4)
-  prune(tab, leader)
-  match each(Detour.reload, Detour.link, Detour.undo_and_redo, Detour.undone_season) {
-    :reload => tab.reload()
-    :link => tab = open_tab(shared_link(tab), browser: "friend")
-    :undo_and_redo => for button in ["Undo", "Redo"] { tab.click(button) }
-    :undone_season => for button in ["Let a season pass", "Undo"] { tab.click(button) }
-  }
-
+test "a cut still wakes its bud after a reload, a link, the nursery, another tab or Undo" {
+  pruned = after_seasons(4)
+  prune(pruned, leader)
+  tab = after_detour(pruned, each(Detour.all))
   expect forecast_pegs(tab) == pegs_after_leader
   expect season(tab) == after_leader
 }

@@ -1,5 +1,6 @@
 // Hearing and seeing the tree's life on the page.
 import test_tabs { BrowserTab, css, open_tab, role, wait }
+import ./detours { Detour, after_detour }
 import ./garden { Garden }
 import ./label
 import ./listener { Listener, part }
@@ -9,7 +10,8 @@ import ./score { loop_ticks }
 import ./sketches { Act, after }
 import ./speaker { Speaker, now_ms }
 import ./page_steps {
-  after_seasons, card_title, choose, figures, foliage, leader, left_arm, prune, shared_link,
+  after_seasons, card_title, choose, figures, foliage, leader, left_arm, shared_link,
+  with_leader_cut_in_year_4,
 }
 
 with test_tabs, Speaker = Listener {}
@@ -273,13 +275,6 @@ test "Undo brings back a year that a season pushed out" {
   expect row(tab) == List.filled_by(20, i => "{11 + i}")
 }
 
-fn with_leader_cut_in_year_4() -> BrowserTab {
-  tab = after_seasons(3)
-  prune(tab, leader)
-  tab.click("Let a season pass")
-  tab
-}
-
 // How many shoots the wall shows in each year.
 fn sizes(tab: BrowserTab) -> List<Int> {
   row(tab).map(year => {
@@ -300,32 +295,12 @@ test "a shoot that was cut is seen and heard only in its own years, until Undo" 
   expect sizes(tab) == [1, 4, 8, 13]
 }
 
-type Detour = reload | link | nursery
-
-test "a reload, a link or the nursery gives back the same life" {
-  var tab = with_leader_cut_in_year_4()
-  link = shared_link(tab)
-  match each(Detour.reload, Detour.link, Detour.nursery) {
-    :reload => tab.reload()
-    :link => tab = open_tab(link, browser: "friend")
-    :nursery => {
-      for button in ["Nursery", "Plant the Fan"] { tab.click(button) }
-      tab.reload()
-      for button in ["Nursery", "Plant the Tree of year 5"] { tab.click(button) }
-    }
-  }
-
+test "a reload, a link, the nursery, another tab or Undo gives back the same life" {
+  set_time_limit(120s)
+  pruned = with_leader_cut_in_year_4()
+  link = shared_link(pruned)
+  tab = after_detour(pruned, each(Detour.all))
   expect sizes(tab) == [1, 4, 8, 10, 15] and shared_link(tab) == link
-}
-
-test "its link is refused with any number of characters gone from the end" {
-  set_time_limit(5m)
-  link = shared_link(with_leader_cut_in_year_4())
-  friend = open_tab("/", browser: "friend")
-  for size in "/?tree=".size..link.size {
-    friend.visit(link[..size])
-    expect friend.has_text(css(".toast"), "cut short") and row(friend) == ["1"]
-  }
 }
 
 test "a shoot's leaves keep their places from year to year, after a reload too" {
