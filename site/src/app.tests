@@ -62,23 +62,6 @@ test "nothing that a visitor does at random makes the page panic" {
   after_seasons(2).run_random_steps(60)
 }
 
-test "a newcomer can hear a grown tree, and then go back to their own shoot" {
-  tab = open_tab("/")
-  tab.click("Hear a grown tree first")
-  expect tab.is_visible("Stop") and figures(tab) == "Year 7, 36 shoots, 11 voices, 8 pears"
-  expect tab.count(css(".welcome")) == 0
-  tab.click("Undo")
-  expect figures(tab) == "Year 1, 1 shoot, 1 voice" and tab.count(css(".welcome")) == 1
-}
-
-test "hearing a grown tree doesn't cost a newcomer the motif that they've written" {
-  tab = open_tab("/")
-  tab.click("Step 2, E")
-  tab.click("Hear a grown tree first")
-  tab.reload()
-  expect figures(tab) == "Year 1, 1 shoot, 1 voice" and tab.is_checked("Step 2, E")
-}
-
 test "Undo has the latest 200 steps, and a new change leaves nothing to redo" {
   set_time_limit(120s)
   tab = open_tab("/")

@@ -23,3 +23,21 @@ pub fn after_detour(tab: BrowserTab, detour: Detour) -> BrowserTab {
 
   tab
 }
+
+// It's in its first year, so the page still offers a grown tree to hear.
+pub const friends_tree = "life.1.bosc.allegro.0x12.ytr0.end"
+
+// These may leave one tree for another.
+pub type Step = link | hear | start_over | season | undo | redo | reload
+
+pub fn take_step(tab: BrowserTab, step: Step) {
+  match step {
+    :link => tab.visit("/?tree={friends_tree}")
+    :hear => if tab.is_visible("Hear a grown tree first") { tab.click("Hear a grown tree first") }
+    :start_over => for button in ["Nursery", "Start over from one shoot"] { tab.click(button) }
+    :season => tab.press("s")
+    :undo => tab.press("ctrl+z")
+    :redo => tab.press("ctrl+shift+z")
+    :reload => tab.reload()
+  }
+}

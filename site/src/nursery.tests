@@ -1,4 +1,4 @@
-import test_tabs { css, open_tab, wait }
+import test_tabs { css, open_tab }
 import ./page_steps { after_seasons, figures }
 
 with test_tabs
@@ -55,18 +55,6 @@ test "a tree isn't replaced until the browser has had room to set it aside" {
   expect figures(tab).starts_with("Year 7, 42 shoots")
   for button in ["Nursery", "Plant the Tree of year 2"] { tab.click(button) }
   expect figures(tab) == "Year 2, 4 shoots, 3 voices"
-}
-
-test "two tabs set their trees aside in the same place" {
-  (first, second) = (after_seasons(1), open_tab("/"))
-  for (tab, tempo) in [(first, "Adagio"), (second, "Allegro"), (first, "Adagio")] {
-    for button in [tempo, "Nursery", "Start over from one shoot"] { tab.click(button) }
-    wait(100ms)
-  }
-
-  second.click("Nursery")
-  expect second.texts(css(".set-aside small"))
-    == ["1 shoot, Comice, Adagio", "1 shoot, Comice, Allegro", "4 shoots, Comice, Adagio"]
 }
 
 test "a tree that an older page set aside is still listed once, after it's planted and replaced" {

@@ -1,5 +1,7 @@
 // Steps and questions that the page tests share.
+import json
 import test_tabs { BrowserTab, css, open_tab, role }
+import ./shelf { Shelf }
 
 pub const left_arm = "Slanting shoot on A3, 1 left"
 pub const right_arm = "Slanting shoot on A3, 1 right"
@@ -17,6 +19,15 @@ pub fn choose(tab: BrowserTab, name: Str) { tab.click(role(:option, name)) }
 pub fn prune(tab: BrowserTab, name: Str) {
   choose(tab, name)
   tab.click(css(".prune"))
+}
+
+// A page on which a newcomer has written a motif and nothing more.
+pub fn with_own_motif() -> BrowserTab {
+  tab = open_tab("/")
+  tab.set_frame_rate(1)
+  tab.click("Step 2, E")
+  tab.reload()
+  tab
 }
 
 pub fn with_two_low_notches() -> BrowserTab {
@@ -53,6 +64,14 @@ pub fn shared_label(tab: BrowserTab) -> Text {
 }
 
 pub fn shared_link(tab: BrowserTab) -> Text { "/?tree={shared_label(tab)}" }
+
+pub fn label_saved(tab: BrowserTab) -> Text {
+  json.decode<Text>(tab.stored(:local, "pear-tree") else panic("a tree has been saved"))
+}
+
+pub fn labels_set_aside(tab: BrowserTab) -> List<Text> {
+  json.decode<Shelf>(tab.stored(:local, "pear-tree-set-aside") else `{}`).labels
+}
 
 // Where each leaf and each blossom is drawn, shoot by shoot.
 pub fn foliage(tab: BrowserTab) -> List<Text> {

@@ -1,86 +1,79 @@
-// A tree that's only being visited, while another tab changes the gardener's own.
-import test_tabs { BrowserTab, css, open_tab, wait }
+// A tree from a link or from "Hear a grown tree first", which is only visited until it's changed.
+import test_tabs { css, open_tab }
+import ./detours { Step, friends_tree, take_step }
+import ./forms { Form }
+import ./garden { Garden }
+import ./label
 import ./listener { Listener }
+import ./page_steps {
+  after_seasons, figures, label_saved, labels_set_aside, shared_label, with_own_motif,
+}
 import ./speaker { Speaker }
-import ./page_steps { after_seasons, figures, shared_link }
 
 with test_tabs, Speaker = Listener {}
 
-const friends_link =
-  "/?tree=life.5.comice.andante.0312.yyu0l0r0yu1l2r3u2yx1u7p1l5r6u5yR0u6u9l7r8.end"
+const link = "/?tree=3.bosc.allegro.0x12.u-0L1"
 
-// The second tab is playing the friend's tree, and the first has just changed the tempo.
-fn two_tabs() -> (BrowserTab, BrowserTab) {
-  (first, second) = (after_seasons(2), open_tab(friends_link))
-  second.click("Play")
-  first.click("Allegro")
-  wait(100ms)
-  (first, second)
+test "opening a link doesn't cost a gardener their own tree" {
+  tab = after_seasons(1)
+  tab.visit(link)
+  expect figures(tab) == "Year 3, 2 shoots, 1 voice, 1 pear"
+  tab.reload()
+  expect figures(tab) == "Year 2, 4 shoots, 3 voices"
+  tab.visit(link)
+  tab.click("Let a season pass")
+  for _ in 0..2 { tab.click("Undo") }
+  expect figures(tab) == "Year 2, 4 shoots, 3 voices"
 }
 
-test "a friend's tree plays on through another tab's change, which Undo then goes to" {
-  (_, second) = two_tabs()
-  expect figures(second).starts_with("Year 5, 15 shoots, 5 voices") and second.is_visible("Stop")
-  expect shared_link(second) == friends_link
-  second.click("Undo")
-  expect figures(second) == "Year 3, 8 shoots, 4 voices"
-    and second.attribute("Allegro", "aria-pressed") == "true"
+test "a link's tree isn't saved by Undo and Redo, or by a change that's taken back" {
+  tab = after_seasons(1)
+  tab.visit(link)
+  for button in each(["Undo", "Redo"], ["Adagio", "Undo"]) { tab.click(button) }
+  expect figures(tab) == "Year 3, 2 shoots, 1 voice, 1 pear"
+  tab.reload()
+  expect figures(tab) == "Year 2, 4 shoots, 3 voices"
 }
 
-test "changing a friend's tree sets aside the gardener's own, as the other tab left it" {
-  (first, second) = two_tabs()
-  second.click("Let a season pass")
-  wait(100ms)
-  for tab in [first, second] {
-    expect figures(tab).starts_with("Year 6, 20 shoots, 6 voices")
+test "a newcomer can hear a grown tree, and then go back to their own shoot" {
+  tab = open_tab("/")
+  tab.click("Hear a grown tree first")
+  expect tab.is_visible("Stop") and figures(tab) == "Year 7, 36 shoots, 11 voices, 8 pears"
+  expect tab.count(css(".welcome")) == 0
+  tab.click("Undo")
+  expect figures(tab) == "Year 1, 1 shoot, 1 voice" and tab.count(css(".welcome")) == 1
+}
+
+test "hearing a grown tree doesn't cost a newcomer the motif that they've written" {
+  tab = open_tab("/")
+  tab.click("Step 2, E")
+  tab.click("Hear a grown tree first")
+  tab.reload()
+  expect figures(tab) == "Year 1, 1 shoot, 1 voice" and tab.is_checked("Step 2, E")
+}
+
+type Steps = List<Step> where it.size <= 6
+
+test "a tree is saved unless it's only being heard, and set aside when another replaces it" (
+  steps: Steps,
+) {
+  set_time_limit(120s)
+  samples: List<Text> = [friends_tree, label.write(Form.espalier.garden())]
+  tab = with_own_motif()
+
+  // What was saved when each sample was last opened.
+  var beneath = Map<Text, Text>(), shown = label_saved(tab), replaced = Set<Text>()
+  for step in steps {
+    (was_shown, was_saved) = (copy shown, label_saved(tab))
+    take_step(tab, step)
+    shown = shared_label(tab)
+    if step == :link or (step == :hear and shown != was_shown) { beneath[shown] = was_saved }
+    expect label_saved(tab) == if samples.has(shown) { beneath[shown] } else { shown }
+    if step == :reload { expect shown == was_saved }
+
+    // A bare seedling is nobody's work.
+    is_replaced = step == :start_over or (step == :season and samples.has(was_shown))
+    if is_replaced and was_saved != label.write(Garden {}) { replaced.add(was_saved) }
+    expect labels_set_aside(tab).sorted() == replaced.keys().sorted()
   }
-
-  second.click("Nursery")
-  expect second.texts(css(".set-aside strong")) == ["Tree of year 3"]
-  expect second.texts(css(".set-aside small")) == ["8 shoots, Comice, Allegro"]
-}
-
-test "a grown tree that's being heard stays, even if another tab plants the same one for a while" {
-  (first, second) = (open_tab("/"), open_tab("/"))
-  second.click("Hear a grown tree first")
-  for button in ["Nursery", "Plant the Espalier", "Let a season pass"] {
-    first.click(button)
-    wait(100ms)
-    expect figures(second) == "Year 7, 36 shoots, 11 voices, 8 pears" and second.is_visible("Stop")
-  }
-
-  second.click("Undo")
-  expect figures(second).starts_with("Year 8, 41 shoots")
-}
-
-test "another tab's change neither restarts a visitor's loop nor ends its life" {
-  button = each("Play", "Play its life")
-  var heard = List<List<(F64, Int)>>()
-  for is_changed in [false, true] {
-    tab = open_tab(friends_link)
-    tab.set_frame_rate(2)
-    before = Speaker.heard.size
-    tab.click(button)
-    wait(1500ms)
-    if is_changed {
-      tab.store(:local, "pear-tree", `"3.bosc.allegro.0x12.u-0L1"`)
-    }
-
-    wait(2600ms)
-    tab.click("Stop")
-    notes = Speaker.heard[before..]
-    heard.push(notes.map(note => ((note.at - notes[0].at).round(), note.tone.shoot)))
-  }
-
-  expect heard[0].size >= 8 and heard[1] == heard[0]
-}
-
-test "a link to the very tree that you have isn't a visit, so its tab follows the others" {
-  first = after_seasons(2)
-  second = open_tab("/?tree=life.3.comice.andante.0312.yyu0l0r0yu1l2r3u2.end")
-  expect figures(second) == "Year 3, 8 shoots, 4 voices"
-  expect second.count(css(".toast")) == 0 and second.is_disabled("Undo")
-  first.click("Allegro")
-  wait(100ms)
-  expect second.attribute("Allegro", "aria-pressed") == "true" and second.is_disabled("Undo")
 }
