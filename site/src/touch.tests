@@ -1,7 +1,7 @@
 // What a finger or a mouse takes hold of. Most of these run in Chromium, with real touches.
 import json
 import random
-import test_tabs { BrowserTab, css, open_blank_tab, open_tab, role, wait }
+import test_tabs { BrowserTab, css, open_blank_tab, open_tab, role }
 import ./forms { Form }
 import ./garden { Garden }
 import ./geometry { Point, point_of }
@@ -16,62 +16,6 @@ import ./wording { name_of }
 
 with test_tabs
 
-fn phone_after(seasons: Int) -> BrowserTab {
-  tab = open_blank_tab()
-  tab.add_touch_screen()
-  tab.resize(390, 800)
-  tab.visit("/")
-  for _ in 0..seasons { tab.tap("Let a season pass") }
-  wait(2s)
-  tab
-}
-
-// `x` and `y` are pixels of the screen.
-fn tap_screen(tab: BrowserTab, x: F64, y: F64) {
-  tab.finger_down(css(".page"), x, y)
-  tab.finger_up()
-}
-
-test "a tap on the middle of the leader chooses it, and Prune cuts it" {
-  tab = phone_after(3)
-  tap_screen(tab, 195.0, 245.0)
-  expect card_title(tab) == leader
-  tab.tap(css(".prune"))
-  expect shared_link(tab)
-    == "/?tree=life.4.comice.andante.0312.yyu0l0r0yu1l2r3u2yx1u7p1l5r6u5.0u.end"
-}
-
-test "a drag from the middle of the leader pulls the leader" {
-  tab = phone_after(3)
-  before = shared_link(tab)
-  tab.finger_down(css(".page"), 195.0, 245.0)
-  tab.finger_move(css(".page"), 225.0, 260.0)
-  tab.finger_up()
-  expect card_title(tab) == leader and tab.has_text(css(".toast"), "run into other wood")
-  expect shared_link(tab) == before
-}
-
-// `point` is in the picture's units.
-fn tap_wall(tab: BrowserTab, point: Point) {
-  tab.finger_down(css("#tree"), point.x, point.y)
-  tab.finger_up()
-}
-
-const bare_wall = Point { x: 20.0, y: 20.0 }
-
-test "a tap on the middle of any shoot chooses it, and changes nothing" {
-  set_time_limit(120s)
-  (garden, size) =
-    each((aged(Garden {}, 8), 38), (Form.fan.garden(), 42), (Form.windswept.garden(), 30))
-  expect garden.tree.shoots.size == size
-  tab = Screen.phone.open(garden)
-  for shoot in garden.tree.shoots {
-    tap_wall(tab, bare_wall)
-    tap_wall(tab, curve_of(shoot).at(0.5))
-    expect card_title(tab) == name_of(shoot) and tab.is_disabled("Undo")
-  }
-}
-
 // A press reaches this far from the middle of the wood, or of a ring, in the picture's units.
 table Screen | width: Int | height: Int | reach: F64 | ring_reach: F64 | has_mouse: Bool
     | has_shears: Bool {
@@ -80,6 +24,21 @@ table Screen | width: Int | height: Int | reach: F64 | ring_reach: F64 | has_mou
   tablet   | 820  | 1180 | 23.0 | 26.0 | false | true
   narrow   | 320  | 640  | 39.0 | 40.0 | true  | false
   desk     | 1280 | 800  | 23.0 | 26.0 | true  | true
+}
+
+const phone = Screen.phone
+
+// A place is given in the picture's units, or else in the screen's pixels.
+type Place = picture(Point) | pixel(F64, F64)
+
+const bare_wall = Place.picture(Point { x: 20.0, y: 20.0 })
+
+// The element that a place is measured in, and where it is in that.
+fn Place.located(self) -> (Text, F64, F64) {
+  match self {
+    :picture(point) => (css("#tree"), point.x, point.y)
+    :pixel(x, y) => (css(".page"), x, y)
+  }
 }
 
 // A page that has this as the gardener's own tree, with nothing for Undo to take back.
@@ -92,9 +51,15 @@ fn Screen.open(self, garden: Garden) -> BrowserTab {
   tab
 }
 
-fn Screen.press(self, tab: BrowserTab, point: Point) {
-  if not @has_mouse { return tab.finger_down(css("#tree"), point.x, point.y) }
-  tab.point_at(css("#tree"), point.x, point.y)
+fn Screen.move(self, tab: BrowserTab, place: Place) {
+  (element, x, y) = place.located()
+  if @has_mouse { tab.point_at(element, x, y) } else { tab.finger_move(element, x, y) }
+}
+
+fn Screen.press(self, tab: BrowserTab, place: Place) {
+  (element, x, y) = place.located()
+  if not @has_mouse { return tab.finger_down(element, x, y) }
+  tab.point_at(element, x, y)
   tab.pointer_down()
 }
 
@@ -102,9 +67,41 @@ fn Screen.release(self, tab: BrowserTab) {
   if @has_mouse { tab.pointer_up() } else { tab.finger_up() }
 }
 
-fn Screen.tap(self, tab: BrowserTab, point: Point) {
-  @press(tab, point)
+fn Screen.tap(self, tab: BrowserTab, place: Place) {
+  @press(tab, place)
   @release(tab)
+}
+
+test "a tap on the middle of the leader chooses it, and Prune cuts it" {
+  tab = phone.open(aged(Garden {}, 3))
+  phone.tap(tab, :pixel(195.0, 245.0))
+  expect card_title(tab) == leader
+  tab.tap(css(".prune"))
+  expect shared_link(tab)
+    == "/?tree=life.4.comice.andante.0312.yyu0l0r0yu1l2r3u2yx1u7p1l5r6u5.0u.end"
+}
+
+test "a drag from the middle of the leader pulls the leader" {
+  tab = phone.open(aged(Garden {}, 3))
+  before = shared_link(tab)
+  phone.press(tab, :pixel(195.0, 245.0))
+  phone.move(tab, :pixel(225.0, 260.0))
+  phone.release(tab)
+  expect card_title(tab) == leader and tab.has_text(css(".toast"), "run into other wood")
+  expect shared_link(tab) == before
+}
+
+test "a tap on the middle of any shoot chooses it, and changes nothing" {
+  set_time_limit(120s)
+  (garden, size) =
+    each((aged(Garden {}, 8), 38), (Form.fan.garden(), 42), (Form.windswept.garden(), 30))
+  expect garden.tree.shoots.size == size
+  tab = phone.open(garden)
+  for shoot in garden.tree.shoots {
+    phone.tap(tab, bare_wall)
+    phone.tap(tab, :picture(curve_of(shoot).at(0.5)))
+    expect card_title(tab) == name_of(shoot) and tab.is_disabled("Undo")
+  }
 }
 
 // From 4 shoots to a full wall, with ties so that some of the wood bends back or crosses.
@@ -179,7 +176,7 @@ test "a press within reach takes hold of the nearest wood, on any tree and any s
   tab = screen.open(garden)
   for _ in 0..20 {
     point = somewhere_in_reach(garden, screen, edit luck)
-    screen.press(tab, point)
+    screen.press(tab, :picture(point))
     expect nearest_names(garden, point).has(card_title(tab))
     screen.release(tab)
     screen.tap(tab, bare_wall)
@@ -197,20 +194,21 @@ test "either of two shoots that cross can be chosen by its name" {
 
 test "the mouse lights up the shoot that a click would choose" {
   tab = Screen.narrow.open(aged(Garden {}, 1))
-  tab.point_at(css("#tree"), 560.0, 495.0)
+  Screen.narrow.move(tab, :picture(Point { x: 560.0, y: 495.0 }))
   expect tab.attribute(css(".pointed"), "aria-label") == leader
-  tab.point_at(css("#tree"), 530.0, 495.0)
+  Screen.narrow.move(tab, :picture(Point { x: 530.0, y: 495.0 }))
   expect tab.attribute(css(".pointed"), "aria-label") == left_arm
-  tab.point_at(css("#tree"), bare_wall.x, bare_wall.y)
+  Screen.narrow.move(tab, bare_wall)
   expect tab.count(css(".pointed")) == 0
 }
 
 test "one tap beside a slanting shoot only chooses it, and the notch stays" {
-  tab = phone_after(1)
+  tab = phone.open(Garden {})
+  tab.tap("Let a season pass")
   tab.tap(role(:option, trunk))
   tab.tap("Notch level to the right")
-  tap_wall(tab, bare_wall)
-  tap_screen(tab, 218.0, 252.0)
+  phone.tap(tab, bare_wall)
+  phone.tap(tab, :pixel(218.0, 252.0))
   expect card_title(tab) == right_arm
   expect shared_link(tab) == "/?tree=life.2.comice.andante.0312.yyu0l0r0.n0R.end"
 
@@ -222,15 +220,15 @@ test "one tap beside a slanting shoot only chooses it, and the notch stays" {
 type Tying = on_ring | beyond_ring | drag
 
 test "a tap on a ring or just beyond it ties the chosen shoot, and so does a drag to it" {
-  tab = phone_after(1)
+  tab = phone.open(aged(Garden {}, 1))
   tab.tap(role(:option, right_arm))
   match each(Tying.on_ring, :beyond_ring, :drag) {
-    :on_ring => tap_screen(tab, 226.0, 261.0)
-    :beyond_ring => tap_screen(tab, 232.0, 267.0)
+    :on_ring => phone.tap(tab, :pixel(226.0, 261.0))
+    :beyond_ring => phone.tap(tab, :pixel(232.0, 267.0))
     :drag => {
-      tab.finger_down(css(".page"), 211.0, 245.0)
-      tab.finger_move(css(".page"), 226.0, 261.0)
-      tab.finger_up()
+      phone.press(tab, :pixel(211.0, 245.0))
+      phone.move(tab, :pixel(226.0, 261.0))
+      phone.release(tab)
     }
   }
 
@@ -260,39 +258,39 @@ test "with nothing chosen, no tap changes the tree, even where a ring or the she
     places = ring_places(garden, shoot).map(ring => ring.1) + [place_of_shears(garden, shoot)]
     wood = curve_of(shoot).at(0.3 + luck.float() * 0.5)
     toward = (places[luck.below(places.size)] - wood).unit()
-    screen.tap(tab, wood + toward * (screen.reach * (0.6 + luck.float() * 0.6)))
+    screen.tap(tab, :picture(wood + toward * (screen.reach * (0.6 + luck.float() * 0.6))))
     expect tab.is_disabled("Undo")
     screen.tap(tab, bare_wall)
   }
 }
 
 fn espalier_with_leader_chosen() -> BrowserTab {
-  tab = phone_after(0)
+  tab = phone.open(Garden {})
   for button in ["Nursery", "Plant the Espalier"] { tab.tap(button) }
-  tap_screen(tab, 195.0, 245.0)
+  phone.tap(tab, :pixel(195.0, 245.0))
   expect card_title(tab) == leader
   tab
 }
 
 test "a tap on a second shoot, outside the ring on its peg, chooses it" {
   tab = espalier_with_leader_chosen()
-  tap_screen(tab, 218.0, 228.0)
+  phone.tap(tab, :pixel(218.0, 228.0))
   expect card_title(tab) == "Level shoot on A3, 1 right"
   expect shared_link(tab) == "/?tree={label.write(Form.espalier.garden())}"
 }
 
 test "a tap inside a ring ties, even over wood" {
   tab = espalier_with_leader_chosen()
-  tap_screen(tab, 226.0, 229.0)
+  phone.tap(tab, :pixel(226.0, 229.0))
   expect card_title(tab) == right_arm
 }
 
 test "a second shoot can be dragged from beside a ring, and let go below the picture" {
   tab = espalier_with_leader_chosen()
-  tab.finger_down(css(".page"), 218.0, 228.0)
-  tab.finger_move(css(".page"), 260.0, 400.0)
+  phone.press(tab, :pixel(218.0, 228.0))
+  phone.move(tab, :pixel(260.0, 400.0))
   expect tab.count(css(".dragging")) == 1
-  tab.finger_up()
+  phone.release(tab)
   expect tab.count(css(".dragging")) == 0 and card_title(tab) == "Level shoot on A3, 1 right"
 }
 
@@ -333,8 +331,8 @@ test "around the rings and the shears, a tap goes to what it's inside, or else t
     middle = curve_of(shoot).at(0.65)
     if outcome == :open or nearest_names(garden, middle) != [name_of(shoot)] { continue }
     screen.tap(tab, bare_wall)
-    screen.tap(tab, middle)
-    screen.tap(tab, point)
+    screen.tap(tab, :picture(middle))
+    screen.tap(tab, :picture(point))
     expected = match outcome {
       :ties(heading) => garden.after_tie(shoot, heading)
       :cuts => garden.after_cut(shoot)
@@ -348,19 +346,19 @@ test "around the rings and the shears, a tap goes to what it's inside, or else t
 }
 
 test "a tap on the foot of the trunk or the end of a tip chooses it, though no grip is there" {
-  tab = phone_after(1)
-  tap_wall(tab, Point { x: 560.0, y: 626.0 })
+  tab = phone.open(aged(Garden {}, 1))
+  phone.tap(tab, :picture(Point { x: 560.0, y: 626.0 }))
   expect card_title(tab) == trunk
-  tap_wall(tab, bare_wall)
-  tap_wall(tab, Point { x: 650.5, y: 449.5 })
+  phone.tap(tab, bare_wall)
+  phone.tap(tab, :picture(Point { x: 650.5, y: 449.5 }))
   expect card_title(tab) == right_arm
 }
 
 test "a finger reaches a little past a grip, and no farther" {
-  tab = phone_after(1)
+  tab = phone.open(aged(Garden {}, 1))
   for (x, title) in [(510.0, trunk), (480.0, "Tend the tree")] {
-    tap_wall(tab, bare_wall)
-    tap_wall(tab, Point { x, y: 585.0 })
+    phone.tap(tab, bare_wall)
+    phone.tap(tab, :picture(Point { x, y: 585.0 }))
     expect card_title(tab) == title
   }
 }
