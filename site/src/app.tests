@@ -57,7 +57,7 @@ test "the page fits a phone" {
   expect tab.bounding_box(css("#tree")).height > 200.0
 }
 
-test "nothing that a visitor does at random makes the page panic" {
+test "nothing that a gardener does at random makes the page panic" {
   set_time_limit(120s)
   after_seasons(2).run_random_steps(60)
 }

@@ -13,7 +13,9 @@ test "a garden reads back as it was written" (
   expect read(write(garden)) == garden
 }
 
-test "so does each trained tree" (form: Form) { expect read(write(form.garden())) == form.garden() }
+test "each trained tree reads back as it was written" (form: Form) {
+  expect read(write(form.garden())) == form.garden()
+}
 
 // Each year it makes five changes, and cuts only as much as it must, so that the wall stays full.
 fn tended_hard(take garden: Garden, years: Int, seed: u64) -> Garden {
@@ -49,7 +51,7 @@ test "a tree with five ties or cuts a year has a short label, which reads back" 
 
 // A year's changes take 36 letters at most. The rest is longest when the first year has a full wall
 // of old shoots, with ids that are far apart.
-test "so has one that has been tended for a million years" {
+test "a tree that's been tended for a million years has a short label, which reads back" {
   set_time_limit(120s)
   shoots = aged(Garden {}, 12).tree.shoots.map(it => Shoot { ..it, id: it.id * 80_000 })
   tree = Tree.of(shoots) else panic("it's the same tree")
@@ -171,7 +173,7 @@ test "a tree that couldn't have grown is refused" {
   expect read("2.comice.andante.0312.{shoots}") is none
 }
 
-test "so is one whose changes make no sense" {
+test "a label whose changes make no sense is refused" {
   expect read("life.2.comice.andante.0312.yu0a1p3l0.end")?.tree.shoots.size == 3
   changed = each(
     "x0",

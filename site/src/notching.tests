@@ -92,7 +92,7 @@ test "a notch is refused for a shoot's peg or another notch's, and that's no ste
   expect figures(tab).starts_with("Year 1") and tab.is_disabled("Undo")
 }
 
-test "so is one that would grow off the wall" {
+test "a notch that would grow off the wall is refused, and that's no step for Undo" {
   tab = open_tab("/")
   for button in ["Nursery", "Plant the Espalier"] { tab.click(button) }
   notch(tab, "Upright shoot on A5, middle", "Notch upright")
@@ -101,7 +101,7 @@ test "so is one that would grow off the wall" {
   expect figures(tab).starts_with("Year 1") and tab.is_disabled("Undo")
 }
 
-test "so is one more than the season has vigor for" {
+test "a notch that the season has no vigor for is refused, and that's no step for Undo" {
   tab = open_tab("/")
   for button in [to_the_left, to_the_right, "Notch slanting to the right", "Notch upright"] {
     notch(tab, trunk, button)

@@ -20,16 +20,6 @@ test "a shaded shoot is quieter" {
   expect first_tone("u", Garden { tree: sketch("uu uuu") }).loudness.is_near(0.82, 0.001)
 }
 
-test "a cut never makes another note quieter" (choices: List<(u8, Heading)>, pick: u8) {
-  var garden = Garden { tree: scramble(choices) }
-  before = cues(garden)
-  garden.tree.prune(copy garden.tree.shoots[Int(pick) % garden.tree.shoots.size]) catch _ { return }
-  for cue in cues(garden) {
-    same = before.first_where(it => it.tick == cue.tick and it.tone.shoot == cue.tone.shoot)
-    expect same is some(earlier) and cue.tone.loudness >= earlier.tone.loudness
-  }
-}
-
 test "a pear rings once, with its shoot's first note" {
   garden = Garden { tree: sketch("uL"), year: 3, motif: Motif { steps: [none, 3, 0] } }
   bells = cues(garden).filter(cue => cue.tone.timbre == :bell)

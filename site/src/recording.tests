@@ -48,7 +48,7 @@ test "a recording's file is named for the tree's year" {
     == ["pear-tree-fugue-year-4.wav", "pear-tree-fugue-life-to-year-4.wav"]
 }
 
-test "a full wall is loud enough, and doesn't clip" {
+test "the recording of a full wall is loud enough, and doesn't clip" {
   set_time_limit(120s)
   peak = recorded(after_seasons(13)).map(sample => sample.abs()).max() else 0.0
   expect 0.3 < peak < 0.99

@@ -121,7 +121,7 @@ test "an older link opens with no cuts waiting" {
   expect figures(tab).starts_with("Year 5, 14 shoots") and are_on("A5", 5, season(tab))
 }
 
-test "the help gives the rule and its limits" {
+test "the help explains waking and its limits" {
   tab = open_tab("/")
   tab.click("How it works")
   phrases = ["each cut sends one unit", "wakes nothing", "while the vigor lasts", "is forgotten"]

@@ -40,7 +40,7 @@ test "the life plays a loop of each year, end to end, and then stops" {
   expect pulses() == [0, 1750, 5000, 9750] and Speaker.heard.size == 104
 }
 
-test "every year has today's music" {
+test "every year of the life has today's music" {
   tab = after_seasons(3)
   tab.set_frame_rate(2)
   for button in ["Allegro", "Shorten the motif"] { tab.click(button) }
@@ -80,7 +80,7 @@ test "the wall, the figures and the roll change as each year's pulse leaves the 
   expect tab.count(css(".forecast")) == 5
 }
 
-test "no shoot can be chosen, tied or cut meanwhile, and a season acts on today's tree" {
+test "no shoot can be chosen, tied or cut while the life plays, and a season acts on today's tree" {
   tab = after_seasons(3)
   tab.set_frame_rate(4)
   choose(tab, leader)
@@ -138,7 +138,7 @@ test "Stop or any change ends the life, and today's tree returns" {
   expect Speaker.heard.size == 8
 }
 
-test "so does planting the very tree that's playing" {
+test "planting the very tree whose life is playing ends the life" {
   tab = open_tab("/")
   for button in ["Play its life", "Nursery", "Start over from one shoot"] { tab.click(button) }
   expect tab.is_visible("Play") and tab.is_disabled("Undo")
