@@ -6,7 +6,6 @@ import ./player
 
 pub view Controls() {
   live units = vigor(gardener.garden.year)
-  live is_full = gardener.forecast.is_empty()
 
   <div class="controls">
     <button class="primary play" on.click={player.toggle()}>
@@ -16,7 +15,7 @@ pub view Controls() {
         <Icon name={icons.play}/>"Play"
       }
     </button>
-    <button disabled={@is_full} on.click={gardener.pass_season()}>
+    <button disabled={gardener.forecast.is_wall_full} on.click={gardener.pass_season()}>
       <Icon name={icons.sprout}/>
       "Let a season pass"
       <span class="vigor" aria-hidden="true">
@@ -26,7 +25,7 @@ pub view Controls() {
     <p class="advice" role="status">
       if player.is_playing_life {
         "This is the tree's life, a loop for each year. Stop brings back today's tree, to tend."
-      } else if @is_full {
+      } else if gardener.forecast.is_wall_full {
         "The wall has no room for {@units} more shoots. Prune a branch to make some."
       } else if gardener.garden.year == 1 and not player.is_playing {
         "One shoot, one short motif. Press Play, with your sound on, to send sap up the tree."

@@ -119,33 +119,3 @@ pub fn Garden.refuses_notch(self, bud: Bud) -> Bool {
 }
 
 pub fn Garden.seconds(self, ticks: Int) -> F64 { F64(ticks) * @tempo.tick_ms / 1000.0 }
-
-// The shoots that the coming season would add, in the order that they grow.
-pub fn Garden.forecast(self) -> List<Shoot> {
-  claim if @after_season() is some(next) {
-    next.tree.shoots == @tree.shoots + result
-  } else {
-    result.is_empty()
-  }
-
-  next = @after_season() else return []
-  next.tree.shoots[@tree.shoots.size..]
-}
-
-// The shoots that the notched buds will grow into. They start the forecast, if there is one.
-pub fn Garden.notched(self) -> List<Shoot> {
-  claim result.size == @tree.notches.size
-  claim every i, bud in @tree.notches { growth.grew_from(result[i], bud) }
-  claim if @after_season() is some(next) {
-    next.tree.shoots[..@tree.shoots.size + result.size] == @tree.shoots + result
-  }
-
-  growth.after_notches(@tree, @year).shoots[@tree.shoots.size..]
-}
-
-// Those of the forecast's shoots that the year's cuts would wake.
-pub fn Garden.woken(self) -> List<Shoot> {
-  notched = growth.after_notches(@tree, @year)
-  spare = growth.spare_vigor(@tree, @year)
-  growth.after_waking(notched, @year, spare).shoots[notched.shoots.size..]
-}

@@ -3,6 +3,7 @@ import json
 import storage
 import extra/undo
 import widgets/toasts
+import ./forecast { forecast_of }
 import ./garden { Garden }
 import ./label
 import ./player
@@ -36,9 +37,7 @@ pub live chosen: Shoot? = if @chosen_id is some(id) { @garden.tree.shoot(id) } e
 pub live can_undo = @history.can_undo()
 pub live can_redo = @history.can_redo()
 
-pub live forecast = @garden.forecast()
-pub live notched = @garden.notched()
-pub live woken = @garden.woken()
+pub live forecast = forecast_of(@garden)
 
 fn saved_garden() -> Garden {
   label.read(@saved.value) else panic("the slot's label is readable")

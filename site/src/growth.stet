@@ -165,7 +165,7 @@ pub fn spare_vigor(tree: Tree, year: Int) -> Int { vigor(year) - tree.notches.si
 
 // The tree partway through the season that ends `year`, when its cuts have been served from this
 // many spare units.
-pub fn after_waking(tree: Tree, year: Int, spare: Int) -> Tree {
+fn after_waking(tree: Tree, year: Int, spare: Int) -> Tree {
   require spare >= 0
   claim tree.shoots.size <= result.shoots.size <= tree.shoots.size + spare
   claim result.shoots[..tree.shoots.size] == tree.shoots
@@ -199,9 +199,15 @@ pub fn after_waking(tree: Tree, year: Int, spare: Int) -> Tree {
   growing
 }
 
-// The tree after the season that ends `year`. The notched buds grow, then the year's cuts each wake
-// a bud, earliest first, and then each unit that's left goes in turn to the strongest bud. If the
-// wall runs out of room first there's no such tree, since no vigor may be left over.
+// The tree when its notches and its cuts have been served. The notched buds grow, and then the
+// year's cuts each wake a bud, earliest first.
+pub fn after_serving(tree: Tree, year: Int) -> Tree {
+  after_waking(after_notches(tree, year), year, spare_vigor(tree, year))
+}
+
+// The tree after the season that ends `year`. Once the notches and the cuts are served, each unit
+// that's left goes in turn to the strongest bud. If the wall runs out of room first there's no such
+// tree, since no vigor may be left over.
 pub fn grown(tree: Tree, year: Int) -> Tree? {
   require tree.notches.size <= vigor(year)
   claim (result is none) == not has_room_for(vigor(year), tree)
@@ -229,7 +235,12 @@ pub fn grown(tree: Tree, year: Int) -> Tree? {
     }
   }
 
-  var growing = after_waking(after_notches(tree, year), year, spare_vigor(tree, year))
+  // The forecast's notched and woken shoots are the ones that grow.
+  claim if result is some(after) {
+    after_serving(tree, year) returns _ and extends(after, after_serving(tree, year))
+  }
+
+  var growing = after_serving(tree, year)
   units = vigor(year) - (growing.shoots.size - tree.shoots.size)
   spec served = growing.shoots
   for spent in 0..units {

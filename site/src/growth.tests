@@ -1,3 +1,4 @@
+import ./forecast { forecast_of }
 import ./garden { Garden }
 import ./label
 import ./sketches { bud_named, named, notch_words, scramble, sketch, with_notches, word, words }
@@ -234,14 +235,16 @@ test "however a tree is tended, a season grows what the model does" (age: Age, y
   for chores in List.filled(age, List<Tending>()) + years {
     for tending in chores {
       tend(edit garden, edit model, tending)
-      expect garden.notched().map(shoot => some(shoot.tip()))
+      expect forecast_of(garden).notched.map(shoot => some(shoot.tip()))
         == model.notches.map(notch => model.peg_of(notch))
     }
 
-    dotted = garden.forecast().map(word)
+    forecast = forecast_of(garden)
+    dotted = forecast.new_shoots().map(word)
     expected = model.after_season() else model
     expect dotted == expected.tree.shoots[model.tree.shoots.size..].map(word)
-    expect dotted.is_empty() == (reachable_room(garden.tree) < vigor(garden.year))
+    expect forecast.is_wall_full == (reachable_room(garden.tree) < vigor(garden.year))
+    expect dotted.is_empty() == forecast.is_wall_full
 
     garden = garden.after_season() else garden
     model = expected

@@ -1,4 +1,5 @@
 // The drawing of the tree itself.
+import ./forecast { Dotted }
 import ./fruit { has_blossom, has_pear }
 import ./garden { Garden }
 import ./geometry { Point, wobble }
@@ -124,14 +125,14 @@ const bud_shape = "M -7 0 C -7 -8 4 -7 11 0 C 4 7 -7 8 -7 0"
 const notched_bud_shape = "M -4 0 L -11 -12 L 15 0 L -11 12 Z"
 
 // A dotted line for each shoot that the coming season would grow, with a bud at its end.
-pub view Forecast(shoots: [Shoot], notched: [Shoot], woken: [Shoot]) {
-  for shoot in shoots key shoot.route {
-    curve = curve_of(shoot)
-    <g class="forecast" class.notched={notched.has(shoot)} class.woken={woken.has(shoot)}>
+pub view DottedShoots(shoots: [Dotted]) {
+  for dotted in shoots key dotted.shoot.route {
+    curve = curve_of(dotted.shoot)
+    <g class="forecast" class.notched={dotted.look == :notched} class.woken={dotted.look == :woken}>
       <path class="stem" d={curve.path()}/>
       <path
         class="bud"
-        d={if notched.has(shoot) { notched_bud_shape } else { bud_shape }}
+        d={if dotted.look == :notched { notched_bud_shape } else { bud_shape }}
         transform="translate({curve.to.coordinates()}) rotate({curve.direction_at(1.0).degrees()})"
       />
     </g>

@@ -11,7 +11,7 @@ import ./touch { Target, Zone, target_at }
 pub live rings: List<Ring> = gardener.chosen.map(shoot => rings_for(shoot, gardener.garden)) else []
 
 pub live shears: Point? = if gardener.chosen is some(shoot) and not drag.is_holding {
-  shears_for(shoot, gardener.garden, gardener.woken, gardener.notched)
+  shears_for(shoot, gardener.garden, gardener.forecast)
 } else {
   none
 }

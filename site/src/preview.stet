@@ -1,5 +1,6 @@
 // What the gardener is about to do. The picture shows the outcome, and nothing changes until the
 // gesture ends.
+import ./forecast { Dotted, forecast_of }
 import ./garden { Garden }
 import ./gardener
 import ./player
@@ -25,18 +26,9 @@ pub live shown = if @move is some(:tie(_)) and @outcome is some(tied) { tied } e
 
 pub live doomed: Shoot? = if @move == :cut { gardener.chosen } else { none }
 
-live forecast = @outcome?.forecast() else gardener.forecast
-pub live notched = @outcome?.notched() else gardener.notched
-pub live woken = @outcome?.woken() else gardener.woken
+live forecast = @outcome.map(forecast_of) else gardener.forecast
 
-// A wall that's too full for a season has no forecast, but its notches still wait for one.
-pub live dotted: List<Shoot> = if player.is_playing_life {
-  []
-} else if @forecast.is_empty() {
-  @notched
-} else {
-  @forecast
-}
+pub live dotted: List<Dotted> = if player.is_playing_life { [] } else { @forecast.dotted() }
 
 fn outcome_of(move: Move?) -> Garden? {
   shoot = try gardener.chosen

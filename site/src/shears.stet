@@ -1,4 +1,5 @@
 // Where the shears are drawn beside the chosen shoot.
+import ./forecast { Forecast, woken_shoots }
 import ./garden { Garden }
 import ./geometry { Curve, Point }
 import ./limbs { curve_of }
@@ -18,9 +19,9 @@ pub fn cut_mark(curve: Curve) -> Point { curve.at(0.16) }
 
 // The trunk can't be cut, so it has none. They keep clear of the woken buds both before the cut and
 // after it, so that they stay still as the pointer comes and goes.
-pub fn shears_for(shoot: Shoot, garden: Garden, woken: [Shoot], notched: [Shoot]) -> Point? {
+pub fn shears_for(shoot: Shoot, garden: Garden, forecast: Forecast) -> Point? {
   pruned = garden.after_cut(shoot) catch _ { return none }
-  shears_place(curve_of(shoot), woken + pruned.woken(), notched)
+  shears_place(curve_of(shoot), forecast.woken + woken_shoots(pruned), forecast.notched)
 }
 
 // They go on the shoot's lower side. If they would hide one of the `woken` there, they go on its

@@ -1,4 +1,4 @@
-import ./garden { Garden }
+import ./forecast { forecast_of }
 import ./sketches { Act, after, aged, tended }
 
 fn gap(place: Point, curve: Curve, from: F64 = 0.0) -> F64 {
@@ -7,9 +7,10 @@ fn gap(place: Point, curve: Curve, from: F64 = 0.0) -> F64 {
 }
 
 fn expect_clear_shears(garden: Garden) {
+  forecast = forecast_of(garden)
   for shoot in garden.tree.shoots[1..] {
-    woken = garden.woken() + garden.after_cut(shoot).woken()
-    place = shears_place(curve_of(shoot), woken, garden.notched())
+    woken = forecast.woken + woken_shoots(garden.after_cut(shoot))
+    place = shears_place(curve_of(shoot), woken, forecast.notched)
     for bud in woken { expect gap(place, curve_of(bud)) > shears_radius + 5.0 }
 
     // A shoot's grip starts a quarter of the way along, and reaches 23 to each side.
@@ -35,7 +36,8 @@ test "shears that are moved along a bent shoot are still off it" {
 
 test "the shears move off a notched bud" {
   garden = after(aged(Garden {}, 1), :notch(0, :right))
-  (leader, stem) = (curve_of(garden.tree.shoots[1]), curve_of(garden.notched()[0]))
+  notched = forecast_of(garden).notched
+  (leader, stem) = (curve_of(garden.tree.shoots[1]), curve_of(notched[0]))
   expect gap(shears_place(leader, [], []), stem) < shears_radius + 5.0
-  expect gap(shears_place(leader, [], garden.notched()), stem) > shears_radius + 5.0
+  expect gap(shears_place(leader, [], notched), stem) > shears_radius + 5.0
 }

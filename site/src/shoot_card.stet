@@ -44,7 +44,7 @@ view Tips() {
 
 view Facts(shoot: Shoot) {
   live garden = gardener.garden
-  live share = gardener.forecast.count(coming => coming.is_in_branch(shoot))
+  live share = gardener.forecast.new_shoots().count(coming => coming.is_in_branch(shoot))
 
   <dl class="facts">
     <div>

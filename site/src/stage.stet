@@ -2,7 +2,7 @@
 import ./geometry { height, width }
 import ./handles { Handles }
 import ./limbs { limbs_of }
-import ./pear_tree { Forecast, PearTree }
+import ./pear_tree { DottedShoots, PearTree }
 import ./player
 import ./preview
 import ./sap { Sap }
@@ -18,7 +18,7 @@ pub view Stage() {
   <div class="stage">
     <Layer aria-hidden="true"><Scenery/></Layer>
     <Layer class="tree" aria-hidden="true">
-      <Forecast shoots={preview.dotted} notched={preview.notched} woken={preview.woken}/>
+      <DottedShoots shoots={preview.dotted}/>
       <PearTree garden={preview.shown} limbs={@limbs} doomed={preview.doomed}/>
     </Layer>
     <Layer aria-hidden="true"><Sap limbs={@still_limbs}/></Layer>

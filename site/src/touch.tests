@@ -2,6 +2,7 @@
 import json
 import random
 import test_tabs { BrowserTab, css, open_blank_tab, open_tab, role }
+import ./forecast { forecast_of, woken_shoots }
 import ./forms { Form }
 import ./garden { Garden }
 import ./geometry { Point, point_of }
@@ -243,8 +244,9 @@ fn ring_places(garden: Garden, shoot: Shoot) -> List<(Heading, Point)> {
 }
 
 fn place_of_shears(garden: Garden, shoot: Shoot) -> Point {
-  woken_after = garden.after_cut(shoot).woken() catch _ { [] }
-  shears_place(curve_of(shoot), garden.woken() + woken_after, garden.notched())
+  forecast = forecast_of(garden)
+  woken_after = woken_shoots(garden.after_cut(shoot)) catch _ { [] }
+  shears_place(curve_of(shoot), forecast.woken + woken_after, forecast.notched)
 }
 
 test "with nothing chosen, no tap changes the tree, even where a ring or the shears then appear" {
