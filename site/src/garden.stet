@@ -2,7 +2,7 @@
 import ./growth
 import ./motif { Motif, first_motif }
 import ./room { has_room_for }
-import ./tree { Bud, NotchRefusal, Shoot, Tree, is_after_tie, records_cut }
+import ./tree { Bud, Refusal, Shoot, Tree, is_after_tie, records_cut }
 import ./tuning { Variety }
 import ./wall { Heading }
 
@@ -95,7 +95,7 @@ pub fn Garden.after_cut(self, base: Shoot) -> Garden {
 pub fn Garden.after_notch(self, bud: Bud) -> Garden {
   spec is_notched = @tree.notches.has(bud)
   spec has_vigor = @tree.notches.size < growth.vigor(@year)
-  claim succeeds == (is_notched or @tree.can_notch(bud) and has_vigor)
+  claim succeeds == (is_notched or @tree.fits_notch(bud) and has_vigor)
   claim if succeeds {
     result.tree.notches
       == if is_notched { @tree.notches.filter(it => it != bud) } else { @tree.notches + [bud] }
@@ -109,13 +109,13 @@ pub fn Garden.after_notch(self, bud: Bud) -> Garden {
 
   var tree = copy @tree
   if tree.notches.has(bud) { tree.remove_notch(bud) } else { tree.notch(bud) }
-  if growth.spare_vigor(tree, @year) < 0 { fail NotchRefusal.no_vigor_left }
+  if growth.spare_vigor(tree, @year) < 0 { fail Refusal.no_vigor_left }
   Garden { ..self, tree }
 }
 
-pub fn Garden.refuses_notch(self, bud: Bud) -> Bool {
-  _ = @after_notch(bud) catch _ { return true }
-  false
+pub fn Garden.can_notch(self, bud: Bud) -> Bool {
+  _ = @after_notch(bud) catch _ { return false }
+  true
 }
 
 pub fn Garden.seconds(self, ticks: Int) -> F64 { F64(ticks) * @tempo.tick_ms / 1000.0 }

@@ -9,7 +9,7 @@ import ./label
 import ./player
 import ./shelf
 import ./speaker { Speaker }
-import ./tree { Bud, NotchRefusal, Refusal, Shoot }
+import ./tree { Bud, Refusal, Shoot }
 import ./wall { Heading }
 
 // The slot keeps a copy of any text that it can't read, before it saves over that.
@@ -150,10 +150,7 @@ pub fn notch(heading: Heading) {
   }
 
   parent = @chosen else return
-  next = @garden.after_notch(Bud { parent, heading }) catch refusal {
-    return toasts.show(reason_not_to_notch(refusal), kind: :warning)
-  }
-
+  next = @garden.after_notch(Bud { parent, heading }) catch refusal { return explain(refusal) }
   keep(next)
 }
 
@@ -183,16 +180,12 @@ fn end_loop() {
 fn explain(refusal: Refusal) { toasts.show(reason(refusal), kind: :warning) }
 
 table reason(refusal: Refusal) -> Str {
-  :off_the_wall  => "Part of that branch would leave the wires."
-  :peg_taken     => "That branch would run into other wood. Tie or prune that first."
-  :keeps_trunk   => "The trunk has to stay."
-  :no_such_shoot => "That shoot is no longer on the tree."
-}
-
-table reason_not_to_notch(refusal: NotchRefusal) -> Str {
-  :off_the_wall  => "That bud would grow off the wall."
-  :peg_taken     => "That bud's peg already has a shoot. Tie or prune that first."
-  :peg_notched   => "Another notch already has that peg. Take that one away first."
-  :no_vigor_left => "Every unit of the season's vigor already has a notch. Take one away first."
-  :no_such_shoot => reason(:no_such_shoot)
+  :off_the_wall     => "Part of that branch would leave the wires."
+  :peg_taken        => "That branch would run into other wood. Tie or prune that first."
+  :keeps_trunk      => "The trunk has to stay."
+  :bud_off_the_wall => "That bud would grow off the wall."
+  :bud_peg_taken    => "That bud's peg already has a shoot. Tie or prune that first."
+  :bud_peg_notched  => "Another notch already has that peg. Take that one away first."
+  :no_vigor_left    => "Every unit of the season's vigor already has a notch. Take one away first."
+  :no_such_shoot    => "That shoot is no longer on the tree."
 }

@@ -2,7 +2,7 @@ import ./forecast { forecast_of }
 import ./garden { Garden }
 import ./label
 import ./sketches { bud_named, named, notch_words, scramble, sketch, with_notches, word, words }
-import ./tree { NotchRefusal }
+import ./tree { Refusal }
 
 // The shoots that the season would add, in the order that they grow.
 fn new_growth(tree: Tree, year: Int) -> Text {
@@ -78,7 +78,7 @@ test "a cut is served from what the notches leave, and goes without if that's no
 test "a notch is refused once every unit of the season has one, until one is taken away" {
   garden = Garden { tree: with_notches(Tree(), "uL ul uu") }
   (fourth, second) = (bud_named(garden.tree, "uR"), bud_named(garden.tree, "ul"))
-  expect garden.after_notch(fourth) fails NotchRefusal.no_vigor_left
+  expect garden.after_notch(fourth) fails Refusal.no_vigor_left
   expect notch_words(garden.after_notch(second).after_notch(fourth).tree) == "uL uu uR"
   expect Garden { ..garden, year: 2 }.after_notch(fourth).tree.notches.size == 4
 }

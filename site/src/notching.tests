@@ -81,7 +81,7 @@ test "a notch is refused for a shoot's peg or another notch's, and that's no ste
   tab = after_seasons(1)
   notch(tab, trunk, "Notch upright")
   expect tab.has_text(css(".toasts"), "already has a shoot") and notch_count(tab) == 0
-  expect tab.count(css(".refused")) == 3
+  expect tab.count(css(".notches .refused")) == 3
   notch(tab, right_arm, "Notch upright")
   notch(tab, leader, "Notch slanting to the right")
   expect tab.has_text(css(".toasts"), "Another notch") and pressed(tab) == 0
@@ -107,7 +107,7 @@ test "a notch that the season has no vigor for is refused, and that's no step fo
     notch(tab, trunk, button)
   }
 
-  expect tab.has_text(css(".toasts"), "Every unit") and tab.count(css(".refused")) == 2
+  expect tab.has_text(css(".toasts"), "Every unit") and tab.count(css(".notches .refused")) == 2
   expect dotted(tab) == "D3 -1 notched, D3 1 notched, A3 1 notched"
   for _ in 0..3 { tab.click("Undo") }
   expect tab.is_disabled("Undo")

@@ -15,7 +15,7 @@
 .headings > span { flex: 0 0 3rem; color: var(--muted-foreground); }
 .headings button { flex: 1; }
 .headings button span { display: flex; }
-.blocked, .refused { opacity: 0.35; }
+.refused { opacity: 0.35; }
 .ties [aria-pressed="true"] { background: var(--sap); color: #2a1e08; }
 .notches [aria-pressed="false"] { color: var(--notch); }
 .notches [aria-pressed="true"] { background: var(--notch); color: #0b2230; }

@@ -57,40 +57,51 @@ view Facts(shoot: Shoot) {
   </dl>
 }
 
-// A notch that would be refused is dimmed, but can still be pressed to hear why.
 view Notches(shoot: Shoot) {
-  <div class="headings notches" role="group" aria-label="Notch">
-    <span>"Notch"</span>
-    for heading in Heading.all {
-      bud = Bud { parent: shoot, heading }
-      <button
-        class="icon"
-        class.refused={gardener.garden.refuses_notch(bud)}
-        aria-label="Notch {heading.label}"
-        data-tip="Notch {heading.label}"
-        aria-pressed={gardener.garden.tree.notches.has(bud)}
-        on.click={gardener.notch(heading)}
-      >
-        <span style.rotate="{(Int(heading) - 2) * 45}deg"><Icon name={icons.navigation_2}/></span>
-      </button>
-    }
-  </div>
+  live garden = gardener.garden
+
+  <HeadingButtons
+    class="notches"
+    verb="Notch"
+    icon={icons.navigation_2}
+    pressed={@garden.tree.notches.filter(bud => bud.parent == shoot).map(bud => bud.heading)}
+    allowed={Heading.all.filter(heading => @garden.can_notch(Bud { parent: copy shoot, heading }))}
+    on.pick={gardener.notch(value)}
+  />
 }
 
-// So is a tie that won't fit.
 view Ties(shoot: Shoot) {
-  <div class="headings ties" role="group" aria-label="Tie">
-    <span>"Tie"</span>
+  <HeadingButtons
+    class="ties"
+    verb="Tie"
+    icon={icons.arrow_up}
+    pressed={[shoot.heading()]}
+    allowed={Heading.all.filter(heading => gardener.garden.can_tie(shoot, heading))}
+    on.pick={gardener.tie(value)}
+  />
+}
+
+// A button for each heading. One that would be refused is dimmed, but can be pressed to learn why.
+view HeadingButtons(
+  verb: Str,
+  icon: icons.Drawing,
+  pressed: [Heading],
+  allowed: [Heading],
+  on.pick: Heading,
+  ...div,
+) {
+  <div class="headings" role="group" aria-label={verb} ...>
+    <span>{verb}</span>
     for heading in Heading.all {
       <button
         class="icon"
-        class.blocked={not gardener.garden.can_tie(shoot, heading)}
-        aria-label="Tie {heading.label}"
-        data-tip="Tie {heading.label}"
-        aria-pressed={heading == shoot.heading()}
-        on.click={gardener.tie(heading)}
+        class.refused={not allowed.has(heading)}
+        aria-label="{verb} {heading.label}"
+        data-tip="{verb} {heading.label}"
+        aria-pressed={pressed.has(heading)}
+        on.click={on.pick(heading)}
       >
-        <span style.rotate="{(Int(heading) - 2) * 45}deg"><Icon name={icons.arrow_up}/></span>
+        <span style.rotate="{(Int(heading) - 2) * 45}deg"><Icon name={icon}/></span>
       </button>
     }
   </div>

@@ -31,7 +31,7 @@ test "tying a shoot down lowers its pitch and slows it" {
 test "a tie that doesn't fit says why, and neither it nor a tie in place is a step to undo" {
   tab = after_seasons(1)
   choose(tab, left_arm)
-  expect tab.count(css(".blocked")) == 2
+  expect tab.count(css(".ties .refused")) == 2
   tab.click("Tie upright")
   expect tab.has_text(css(".toast"), "run into other wood") and card_title(tab) == left_arm
   tab.click("Tie slanting to the left")

@@ -26,8 +26,16 @@ pub data Bud { parent: Shoot, heading: Heading }
 
 pub fn Bud.peg(self) -> Peg { @parent.tip().toward(@heading) }
 
-pub type Refusal = off_the_wall | peg_taken | keeps_trunk | no_such_shoot
-pub type NotchRefusal = off_the_wall | peg_taken | peg_notched | no_vigor_left | no_such_shoot
+// Why a tie, a cut or a notch can't be made.
+pub type Refusal =
+  | off_the_wall
+  | peg_taken
+  | keeps_trunk
+  | bud_off_the_wall
+  | bud_peg_taken
+  | bud_peg_notched
+  | no_vigor_left
+  | no_such_shoot
 
 // The cuts and the notches are those made since the last season, earliest first.
 pub type Tree {
@@ -181,18 +189,18 @@ pub fn Tree.forget_cuts_and_notches(edit self) {
 }
 
 pub fn Tree.notch(edit self, bud: Bud) {
-  claim succeeds == old @can_notch(bud)
+  claim succeeds == old @fits_notch(bud)
   claim if fails { identical(self, old self) } else { @notches == old @notches + [bud] }
   claim @shoots == old @shoots and @cuts == old @cuts
 
-  if not @shoots.has(bud.parent) { fail NotchRefusal.no_such_shoot }
-  if not bud.peg().is_on_wall() { fail NotchRefusal.off_the_wall }
-  if not @has_room_at(bud.peg()) { fail NotchRefusal.peg_taken }
-  if @notches.any(other => other.peg() == bud.peg()) { fail NotchRefusal.peg_notched }
+  if not @shoots.has(bud.parent) { fail Refusal.no_such_shoot }
+  if not bud.peg().is_on_wall() { fail Refusal.bud_off_the_wall }
+  if not @has_room_at(bud.peg()) { fail Refusal.bud_peg_taken }
+  if @notches.any(other => other.peg() == bud.peg()) { fail Refusal.bud_peg_notched }
   @notches.push(bud)
 }
 
-pub spec fn Tree.can_notch(self, bud: Bud) -> Bool {
+pub spec fn Tree.fits_notch(self, bud: Bud) -> Bool {
   @shoots.has(bud.parent)
     and is_free(bud.peg(), @shoots)
     and every other in @notches { other.peg() != bud.peg() }

@@ -77,9 +77,9 @@ test "a cut moves with its own shoot, and not with one that's tied into its plac
 
 test "a notch is refused if its peg is off the wall, has a shoot or is another notch's" {
   var tree = with_notches(sketch("uu ur uR uRR uRRR uRRRR uRRRRR"), "uru")
-  expect tree.notch(bud_named(tree, "uRRRRRR")) fails NotchRefusal.off_the_wall
-  expect tree.notch(bud_named(tree, "uRl")) fails NotchRefusal.peg_taken
-  expect tree.notch(bud_named(tree, "uur")) fails NotchRefusal.peg_notched
+  expect tree.notch(bud_named(tree, "uRRRRRR")) fails Refusal.bud_off_the_wall
+  expect tree.notch(bud_named(tree, "uRl")) fails Refusal.bud_peg_taken
+  expect tree.notch(bud_named(tree, "uur")) fails Refusal.bud_peg_notched
   expect notch_words(tree) == "uru"
 }
 
