@@ -14,7 +14,7 @@
 //
 // An older label, such as "2.comice.andante.0x12.u-0u2-0L2", has neither word, and lists its
 // shoots. The trunk is just its heading's letter. Each other shoot is its parent's place in the
-// list, its letter, and the year in which it grew.
+// list, its letter, and the year in which it grew. It may have cuts, but no notches.
 import ./changes
 import ./garden { Garden, Tempo, most_years }
 import ./growth { spare_vigor }
@@ -61,24 +61,31 @@ fn write_mark(shoot: Shoot, heading: Heading, tree: Tree) -> Text {
 
 // Only a tree's own methods can make one, so no text can describe one that breaks its rules.
 pub fn read(text: Str) -> Garden? {
-  rest = text.strip_prefix(opening)
-  parts =
-    (if rest is some(inner) { try inner.strip_suffix(ending) } else { text }).split('.').list()
-  [year_text, variety, tempo, steps, life, ..] = parts else return none
-  year = try year_text.parse_digits(10)
-  if not 1 <= year <= last_year { return none }
-  notches = if rest is none { none } else { parts[5..].last()?.strip_prefix("n") }
-  cuts = parts[5..parts.size - (if notches is none { 0 } else { 1 })]
-  if cuts.size > 1 { return none }
-  (past, tree) = try if rest is none { read_older_life(life, year) } else { read_life(life, year) }
-  pruned = if cuts is [marks] { try with_cuts(tree, marks) } else { tree }
-  Garden {
-    tree: if notches is some(marks) { try with_notches(pruned, marks, year) } else { pruned },
-    year,
-    past,
-    motif: try read_motif(steps),
-    variety: try Variety.from_name(variety),
-    tempo: try Tempo.from_name(tempo),
+  rest = text.strip_prefix(opening) else return read_older(text)
+  read_current(try rest.strip_suffix(ending))
+}
+
+fn read_current(text: Str) -> Garden? {
+  parts = text.split('.').list()
+  [year, variety, tempo, motif, life, ..] = parts else return none
+  garden = try with_life(try seedling(year, variety, tempo, motif), life)
+  match parts[5..] {
+    [] => garden
+    [notches] if notches.starts_with("n") => with_notches(garden, notches)
+    [cuts] => with_cuts(garden, cuts)
+    [cuts, notches] => with_notches(try with_cuts(garden, cuts), notches)
+    else => none
+  }
+}
+
+fn read_older(text: Str) -> Garden? {
+  parts = text.split('.').list()
+  [year, variety, tempo, motif, shoots, ..] = parts else return none
+  garden = try with_shoots(try seedling(year, variety, tempo, motif), shoots)
+  match parts[5..] {
+    [] => garden
+    [cuts] => with_cuts(garden, cuts)
+    else => none
   }
 }
 
@@ -92,6 +99,18 @@ pub fn read_link(text: Str) -> Garden? {
   if garden.year <= last_linked_year { garden } else { none }
 }
 
+// A garden with the year and the music that both kinds of label start with.
+fn seedling(year_text: Str, variety: Str, tempo: Str, motif: Str) -> Garden? {
+  year = try year_text.parse_digits(10)
+  if not 1 <= year <= last_year { return none }
+  Garden {
+    year,
+    motif: try read_motif(motif),
+    variety: try Variety.from_name(variety),
+    tempo: try Tempo.from_name(tempo),
+  }
+}
+
 fn read_motif(text: Str) -> Motif? {
   var steps = List<Degree?>()
   for letter in text.bytes {
@@ -101,21 +120,21 @@ fn read_motif(text: Str) -> Motif? {
   Motif.from(steps)
 }
 
-// The past, and today's tree.
-fn read_life(text: Str, year: Int) -> (List<Frozen<Tree>>, Tree)? {
+fn with_life(take garden: Garden, text: Str) -> Garden? {
   years = (try text.strip_prefix("y")).split('y').list()
-  if years.size > min(year, most_years) { return none }
+  if years.size > min(garden.year, most_years) { return none }
   var past = List<Frozen<Tree>>(), tree = Tree()
   for i, changed in years {
-    next = try changes.read(tree, changed, year - (years.size - 1 - i))
+    next = try changes.read(tree, changed, garden.year - (years.size - 1 - i))
     if i > 0 { past.push(Frozen.of(tree)) }
     tree = next
   }
 
-  (past, tree)
+  Garden { ..garden, tree, past }
 }
 
-fn read_older_life(text: Str, year: Int) -> (List<Frozen<Tree>>, Tree)? {
+// An older label has no life, so it's given one from its shoots' ages.
+fn with_shoots(take garden: Garden, text: Str) -> Garden? {
   words = text.split('-').list()
   [letter] = (try words.first()).bytes else return none
   var tree = Tree()
@@ -125,33 +144,36 @@ fn read_older_life(text: Str, year: Int) -> (List<Frozen<Tree>>, Tree)? {
     heading = try Heading.from_letter(word[at])
     parent = copy try tree.shoots.get(try word[..at].parse_digits(10))
     born = try word[at + 1..].parse_digits(10)
-    if not 1 <= born <= year { return none }
+    if not 1 <= born <= garden.year { return none }
     tree.sprout(parent, heading, born) catch _ { return none }
   }
 
-  (past_from_ages(tree, year), tree)
+  past = past_from_ages(tree, garden.year)
+  Garden { ..garden, tree, past }
 }
 
-fn with_cuts(take tree: Tree, text: Str) -> Tree? {
+fn with_cuts(take garden: Garden, text: Str) -> Garden? {
   words = text.split('-').list()
 
   // Each cut took at least one shoot, and all of those were on the wall when the year began.
-  if tree.shoots.size + words.size > peg_count { return none }
+  if garden.tree.shoots.size + words.size > peg_count { return none }
+  var tree = copy garden.tree
   for word in words {
     (from, heading) = try read_mark(word, tree)
     tree.recall_cut(Cut { from, heading }) catch _ { return none }
   }
 
-  tree
+  Garden { ..garden, tree }
 }
 
-fn with_notches(take tree: Tree, text: Str, year: Int) -> Tree? {
-  for word in text.split('-') {
+fn with_notches(take garden: Garden, text: Str) -> Garden? {
+  var tree = copy garden.tree
+  for word in (try text.strip_prefix("n")).split('-') {
     (parent, heading) = try read_mark(word, tree)
     tree.notch(Bud { parent, heading }) catch _ { return none }
   }
 
-  if spare_vigor(tree, year) < 0 { none } else { tree }
+  if spare_vigor(tree, garden.year) < 0 { none } else { Garden { ..garden, tree } }
 }
 
 fn read_mark(word: Str, tree: Tree) -> (Shoot, Heading)? {
