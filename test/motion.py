@@ -3,127 +3,8 @@
 
 A page test can't read the styles that the browser has worked out, and this can.
 """
-import functools
-import http.server
-import json
-import os
-import shutil
-import signal
-import subprocess
-import sys
-import tempfile
-import threading
-
-SECONDS_ALLOWED = 240
-
-# Runs in the page, ahead of its script.
-HELPERS = """
-const pause = ms => new Promise(resolve => setTimeout(resolve, ms));
-const frames = async () => { for (let i = 0; i < 3; i++) await new Promise(requestAnimationFrame); };
-const all = selector => [...document.querySelectorAll(selector)];
-
-async function named(label) {
-  for (let tries = 0; tries < 1000; tries++) {
-    const found = all("button, [role=option]")
-      .find(it => (it.getAttribute("aria-label") ?? it.textContent.trim()) === label);
-    if (found) return found;
-    await pause(10);
-  }
-  throw new Error(`nothing is labeled "${label}"`);
-}
-
-async function press(label) {
-  const element = await named(label);
-  for (const type of ["pointerdown", "pointerup", "click"]) {
-    element.dispatchEvent(new PointerEvent(type, { bubbles: true }));
-  }
-  await frames();
-}
-
-// The classes of the picture's parts that have been animated since this was last asked.
-const animated = new Set();
-const takeAnimated = () => [...animated].filter(name => animated.delete(name));
-for (const type of ["animationstart", "transitionrun"]) {
-  addEventListener(type, ({ target }) => {
-    if (target.closest(".stage svg")) animated.add(target.classList[0] ?? target.tagName);
-  });
-}
-
-async function stillness() {
-  while (document.querySelector(".stage").getAnimations({ subtree: true }).length > 0) await pause(50);
-  await frames();
-}
-
-// Every part of the picture, with its markup and each of its styles but those that say how it moves.
-const picture = () => all(".stage svg, .stage svg *").map(part => {
-  const style = getComputedStyle(part);
-  const names = [...style].filter(name => !/^(animation|transition|scroll-behavior)/.test(name));
-  return [part.cloneNode().outerHTML, ...names.map(name => `${name}: ${style.getPropertyValue(name)}`)].join("\\n");
-});
-"""
-
-
-class Browser:
-    """A Chromium with one tab, which is driven through its debugging pipes."""
-
-    def __init__(self, profile):
-        names = [os.environ.get("CHROME"), os.environ.get("CHROME_PATH"), "chromium", "google-chrome"]
-        found = [shutil.which(name) for name in names if name]
-        chromium = next(filter(None, found), None) or sys.exit("Chromium wasn't found. Set CHROME_PATH.")
-
-        # Chromium's sandbox won't start as root, and it only loads this project's own files.
-        flags = ["--headless", "--no-sandbox", "--disable-gpu", "--disable-background-networking"]
-        flags += ["--remote-debugging-pipe", f"--user-data-dir={profile}"]
-        self.process = subprocess.Popen(
-            ["sh", "-c", 'exec "$@" 3<&0 4>&1 >/dev/null 2>&1', "sh", chromium, *flags],
-            stdin=subprocess.PIPE,
-            stdout=subprocess.PIPE,
-            start_new_session=True,
-        )
-        self.calls, self.unread, self.session = 0, b"", {}
-
-    def call(self, method, **params):
-        self.calls += 1
-        request = {"id": self.calls, "method": method, "params": params, **self.session}
-        self.process.stdin.write(json.dumps(request).encode() + b"\0")
-        self.process.stdin.flush()
-        while (reply := self.read()).get("id") != self.calls:
-            pass
-        return reply["result"] if "result" in reply else sys.exit(f"{method}: {reply}")
-
-    def read(self):
-        while b"\0" not in self.unread:
-            self.unread += self.process.stdout.read1() or sys.exit("Chromium has gone.")
-        message, _, self.unread = self.unread.partition(b"\0")
-        return json.loads(message)
-
-    def open(self, is_reduced, width=1280):
-        """Opens the page in a new tab, with nothing saved."""
-        self.session = {}
-        context = self.call("Target.createBrowserContext")
-        target = self.call("Target.createTarget", url="about:blank", **context)
-        self.session = self.call("Target.attachToTarget", flatten=True, **target)
-        motion = {"name": "prefers-reduced-motion", "value": "reduce" if is_reduced else "no-preference"}
-        self.call("Emulation.setEmulatedMedia", features=[motion])
-        self.call("Emulation.setDeviceMetricsOverride", width=width, height=800, deviceScaleFactor=1, mobile=False)
-        self.call("Page.enable")
-        self.call("Page.addScriptToEvaluateOnNewDocument", source=HELPERS)
-        self.call("Page.navigate", url=f"http://127.0.0.1:{server.server_port}/")
-        while self.read().get("method") != "Page.loadEventFired":
-            pass
-
-    def run(self, script):
-        reply = self.call("Runtime.evaluate", expression=script, awaitPromise=True, returnByValue=True)
-        return sys.exit(f"{script}: {reply}") if "exceptionDetails" in reply else reply["result"].get("value")
-
-    def press(self, *labels):
-        for label in labels:
-            self.run(f"press({json.dumps(label)})")
-        self.run("stillness()")
-
-    def close(self):
-        os.killpg(self.process.pid, signal.SIGKILL)
-        self.process.wait()
+import harness
+from motion_driver import Browser
 
 
 def expect(actual, expected, what):
@@ -193,25 +74,18 @@ CASES = [
 ]
 
 
-class Handler(http.server.SimpleHTTPRequestHandler):
-    def log_message(self, *args):
-        pass
-
-
-server = http.server.ThreadingHTTPServer(("127.0.0.1", 0), functools.partial(Handler, directory=os.environ["SITE"]))
-threading.Thread(target=server.serve_forever, daemon=True).start()
-signal.signal(signal.SIGALRM, lambda *_: sys.exit(f"The cases didn't finish in {SECONDS_ALLOWED} s."))
-signal.alarm(SECONDS_ALLOWED)
-has_failed = False
-for case in CASES:
-    with tempfile.TemporaryDirectory(ignore_cleanup_errors=True) as profile:
-        browser = Browser(profile)
+def failure_of(case, address):
+    with harness.chromium("--remote-debugging-pipe") as process:
         try:
-            case(browser)
-            print(f"passed: {case.__name__}")
+            case(Browser(process, address))
         except AssertionError as failure:
-            print(f"FAILED: {case.__name__}\n  {failure}")
-            has_failed = True
-        finally:
-            browser.close()
-sys.exit(has_failed)
+            return str(failure)
+
+
+def main():
+    harness.limit_time()
+    address = harness.serve()
+    harness.report((case.__name__, failure_of(case, address)) for case in CASES)
+
+
+main()
