@@ -1,6 +1,6 @@
-import test_tabs { css, open_tab }
-import ./listener { Listener }
-import ./page_steps { after_seasons, card_title, choose, figures, left_arm }
+import test_tabs { css, open_tab, wait }
+import ./listener { Listener, part }
+import ./page_steps { after_seasons, card_title, choose, figures, forecast_pegs, leader, left_arm }
 
 with test_tabs, Speaker = Listener {}
 
@@ -20,6 +20,23 @@ test "the advice leads a newcomer from Play to the first season" {
   expect tab.has_text(css(".advice"), "Now let a season pass")
   tab.click("Let a season pass")
   expect tab.has_text(css(".advice"), "The season has 4 units")
+}
+
+test "the README's example goes from the seedling to hearing a cut wake a bud" {
+  tab = open_tab("/")
+  tab.click("Play")
+  wait(1500ms)
+  expect Speaker.heard.size == 4 and tab.count(css(".forecast")) == 3
+  tab.click("Let a season pass")
+  expect figures(tab) == "Year 2, 4 shoots, 3 voices"
+  choose(tab, leader)
+  tab.click("Prune 1 shoot")
+  expect tab.count(css(".woken")) == 1 and forecast_pegs(tab)[0] == "470.0 540.0"
+  Speaker.heard.clear()
+  tab.click("Let a season pass")
+  wait(3s)
+  expect part(Speaker.heard, 4) == [(1000, 147), (1500, 220), (2000, 165), (2500, 185)]
+  expect Speaker.heard.all(note => (note.tone.timbre == :reed) == (note.tone.shoot == 4))
 }
 
 test "each key does what the help says" {
