@@ -34,8 +34,10 @@ pub fn press(event: PointerEvent, limbs: [Limb]) {
 // up. So a ring or the shears only act on a click if they had its press too.
 pub fn had_press(target: Target) -> Bool { @pressed == target }
 
+// An event that's in no zone, such as a screen reader's press, has no place to measure.
 fn target_under(event: PointerEvent, limbs: [Limb]) -> Target? {
-  target_at(point_under(event), try zone_under(event), limbs, @rings, @shears)
+  zone = try zone_under(event)
+  target_at(point_under(event), zone, limbs, @rings, @shears)
 }
 
 // The wall is the layer that hears the event, and each other zone is named by its element.

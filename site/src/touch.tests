@@ -193,6 +193,15 @@ test "either of two shoots that cross can be chosen by its name" {
   }
 }
 
+// Such a press isn't measured, so this needs no layout. A real click there may take either shoot.
+test "a press on a shoot's own option takes that shoot, even where another crosses its middle" {
+  tab = open_tab("/?tree={label.write(Garden { tree: sketch("ul uR uRr uRl uRll ulr"), year: 3 })}")
+  for name in ["Slanting shoot on D4, middle", "Slanting shoot on D4, 1 left"] {
+    choose(tab, name)
+    expect card_title(tab) == name
+  }
+}
+
 test "the mouse lights up the shoot that a click would choose" {
   tab = Screen.narrow.open(aged(Garden {}, 1))
   Screen.narrow.move(tab, :picture(Point { x: 560.0, y: 495.0 }))
